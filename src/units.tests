@@ -1,0 +1,39 @@
+test "a measurement is rounded to the nearest place" {
+  expect Unit.inches.measurement(0) == "0.000"
+  expect Unit.inches.measurement(60_325_000) == "2.375"
+  expect Unit.inches.measurement(inch - 1) == "1.000"
+  expect Unit.millimeters.measurement(60_349_999) == "60.3"
+  expect Unit.millimeters.measurement(60_350_000) == "60.4"
+}
+
+test "a measurement reads back to within half of its last place" (length: u32, unit: Unit) {
+  (size, half_place) = if unit is :inches { (25.4e6, 0.0005) } else { (1e6, 0.05) }
+  read = unit.measurement(length).to_float() else panic("it isn't a number")
+  expect (read - F64(length) / size).abs() <= half_place + 1e-12
+}
+
+test "a minimum is never rounded down" {
+  expect Unit.inches.minimum(inch) == "1.000"
+  expect Unit.inches.minimum(inch + 1) == "1.001"
+  expect Unit.millimeters.minimum(1) == "0.1"
+}
+
+test "a setting says when it's rounded" {
+  expect Unit.inches.setting(60_325_000) == "2.375 in"
+  expect Unit.millimeters.setting(60_325_000) == "60.325 mm"
+  expect Unit.inches.setting(60_300_000) == "~2.374 in"
+  expect Unit.millimeters.setting(100 * millimeter) == "100 mm"
+  expect Unit.millimeters.setting(0) == "0 mm"
+}
+
+test "a fraction is in its lowest terms" {
+  expect fraction(0) == "0"
+  expect fraction(inch / 32) == "1/32"
+  expect fraction(inch / 64 - 1) == "0"
+  expect fraction(60_325_000) == "2 3/8"
+  expect fraction(3 * inch - inch / 100) == "3"
+}
+
+test "an angle has only the places that it needs" {
+  expect [degrees(0), degrees(1), degrees(2250), degrees(9000)] == ["0", "0.01", "22.5", "90"]
+}
