@@ -57,11 +57,18 @@ pub fn Unit.measurement(self, length: Length) -> Text {
 // Like `measurement`, but rounds up, for a length that the pipe must at least have.
 pub fn Unit.minimum(self, length: Length) -> Text { decimal(length.ceil_div(@resolution), @places) }
 
+fn Unit.setting_step(self) -> Length { @size / 10.pow(setting_places) }
+
 // Writes a value that the user set, with its unit. It starts with ~ if it had to be rounded.
 pub fn Unit.setting(self, length: Length) -> Text {
-  step = @size / 10.pow(setting_places)
+  step = @setting_step()
   sign = if length % step == 0 { "" } else { "~" }
   "{sign}{short_decimal(nearest(length, step), setting_places)} {@symbol}"
+}
+
+// Like `setting`, for a gap that isn't zero and so mustn't read as zero.
+pub fn Unit.difference(self, length: Length) -> Text {
+  if length < @setting_step() { "less than {@setting(@setting_step())}" } else { @setting(length) }
 }
 
 // Writes inches as they're read from a tape, to the nearest 1/32, as in "2 3/8".
