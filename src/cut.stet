@@ -1,0 +1,77 @@
+// The geometry of the cut.
+//
+// A place around the branch is a `turn`, from 0 to 1. It starts at the throat, which is where the
+// branch is shortest, on the side where the pipes make an acute angle. The reference line goes
+// square around the branch through the cut's throat, and a `depth` is the distance from that line
+// to the cut, toward the end that's being cut.
+import math { tau }
+import ./joint { Joint, straight }
+import ./units { Length, degree }
+
+pub type Edge = inside | outside
+
+pub fn Edge.other(self) -> Edge {
+  if self is :inside { :outside } else { :inside }
+}
+
+// A cut that's square through the wall, and brings `edge` against the main.
+pub data Cut { joint: Joint, edge: Edge }
+
+fn to_length(nanometers: F64) -> Length {
+  whole = nanometers.round().to_int() else panic("a joint's lengths are all finite")
+  Length.of(whole) else panic("a joint's lengths are all in range")
+}
+
+fn Cut.main_radius(self) -> F64 { F64(@joint.dimensions.main) / 2.0 }
+
+fn Cut.branch_radius(self, edge: Edge) -> F64 {
+  outer = F64(@joint.dimensions.branch) / 2.0
+  if edge is :outside { outer } else { outer - F64(@joint.dimensions.wall) }
+}
+
+// In radians. A joint at 120° is the one at 60°, seen from the main's other end.
+fn Cut.acute_angle(self) -> F64 {
+  angle = @joint.dimensions.angle
+  (F64(min(angle, straight - angle)) / F64(degree)).to_radians()
+}
+
+// Returns where `edge` would meet the main, as a distance along the branch from the point where
+// the two center lines cross.
+fn Cut.reach(self, edge: Edge, turn: F64) -> F64 {
+  main = @main_radius()
+  radius = @branch_radius(edge)
+  sideways = radius * (turn * tau).sin()
+
+  // This is how far the main's surface has dropped from its crown, `sideways` from the middle.
+  // Written this way it's never negative, and it keeps its digits when the diameters are close.
+  drop = sideways * sideways / (main + ((main - sideways) * (main + sideways)).sqrt())
+
+  (main - drop + radius * (turn * tau).cos() * @acute_angle().cos()) / @acute_angle().sin()
+}
+
+pub fn Cut.depth(self, turn: F64) -> Length { to_length(@reach(@edge, 0.0) - @reach(@edge, turn)) }
+
+// Returns how far back the other edge has to be ground here, so that it doesn't hit the main first.
+pub fn Cut.bevel(self, turn: F64) -> Length {
+  to_length(max(@reach(@edge.other(), turn) - @reach(@edge, turn), 0.0))
+}
+
+// Returns the distance from the throat. It's on the outside of the branch whichever edge is
+// fitted, since that's where the tape and the marks go.
+pub fn Cut.around(self, turn: F64) -> Length { to_length(turn * tau * @branch_radius(:outside)) }
+
+pub fn Cut.circumference(self) -> Length { @around(1.0) }
+
+// Returns the depth of the cut's longest point, which often lies between two marks.
+pub fn Cut.greatest_depth(self) -> Length {
+  main = @main_radius()
+  radius = @branch_radius(@edge)
+
+  // The depth's slope is zero where the cosine of the turn has this value. Below -1 there's no
+  // such place, and the depth grows all the way to the side opposite the throat.
+  cosine = -((main - radius) * (main + radius)).sqrt() / (radius * @acute_angle().tan())
+  @depth(max(cosine, -1.0).acos() / tau)
+}
+
+// Returns the distance along the branch from the reference line to where the center lines cross.
+pub fn Cut.line_to_center(self) -> Length { to_length(@reach(@edge, 0.0)) }
