@@ -3,6 +3,7 @@
 import ./cut { Cut, Edge }
 import ./field { Field }
 import ./joint { Dimensions, Joint }
+import ./marks { MarkCount }
 import ./units { Unit, degree, inch }
 
 pub table Direction | sign: Int {
@@ -10,7 +11,13 @@ pub table Direction | sign: Int {
   up                | 1
 }
 
-pub type Action = nudge(Field, Direction) | switch_unit | switch_edge | switch_step
+pub type Action =
+  | nudge(Field, Direction)
+  | step_mark(Direction)
+  | change_mark_count(Direction)
+  | switch_unit
+  | switch_edge
+  | switch_step
 
 pub type OutOfRange { pub field: Field }
 
@@ -27,7 +34,10 @@ pub type App {
   pub readonly edge: Edge = :inside,
   pub readonly unit: Unit = :inches,
   pub readonly has_fine_steps: Bool = false,
+  pub readonly mark_count: MarkCount = 16,
+  pub readonly selected: Size = 0,
 }
+  claim @selected < @mark_count
 
 pub fn App.new() -> App { App {} }
 
@@ -50,6 +60,9 @@ pub fn App.apply(edit self, action: Action) {
       step = field.step(@unit, @has_fine_steps)
       @set(field, field.value(@dimensions) + direction.sign * step)
     }
+    :step_mark(direction) => @selected = (@selected + direction.sign).floor_mod(@mark_count)
+    :change_mark_count(:up) => @respace(marks.more_than(@mark_count))
+    :change_mark_count(:down) => @respace(marks.fewer_than(@mark_count))
     :switch_unit => @unit = @unit.other()
     :switch_edge => @edge = @edge.other()
     :switch_step => @has_fine_steps = not @has_fine_steps
@@ -60,6 +73,12 @@ spec fn Action.names(self, field: Field) -> Bool { self is :nudge(named, _) and 
 
 fn App.set(edit self, field: Field, value: Int) {
   @dimensions = field.changed(@dimensions, value) else fail OutOfRange { field }
+}
+
+// Selects the new mark that's nearest to the old one.
+fn App.respace(edit self, count: MarkCount) {
+  @selected = (@selected * count + @mark_count / 2) / @mark_count % count
+  @mark_count = count
 }
 
 // Fails with the reason if the joint can't be made.

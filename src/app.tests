@@ -27,3 +27,14 @@ test "a nudge below zero is refused, and not cut short" {
   expect app.apply(:nudge(:wall, :down)) fails OutOfRange { field: :wall }
   expect app.dimensions.wall == 4 * inch / 1000
 }
+
+test "the marks go around in a circle" {
+  expect app_after([:step_mark(:down)]).selected == 15
+  expect app_after(List.filled(17, Action.step_mark(:up))).selected == 1
+}
+
+test "changing the count keeps the place on the pipe" {
+  var app = app_after(List.filled(4, Action.step_mark(:up)))
+  app.apply(:change_mark_count(:up))
+  expect (app.selected, app.mark_count) == (6, 24)
+}

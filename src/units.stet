@@ -54,8 +54,10 @@ pub fn Unit.measurement(self, length: Length) -> Text {
   decimal(nearest(length, @resolution), @places)
 }
 
-// Like `measurement`, but rounds up, for a length that the pipe must at least have.
-pub fn Unit.minimum(self, length: Length) -> Text { decimal(length.ceil_div(@resolution), @places) }
+// Writes a length that the pipe must have, with its unit. It's rounded up.
+pub fn Unit.at_least(self, length: Length) -> Text {
+  "at least {decimal(length.ceil_div(@resolution), @places)} {@symbol}"
+}
 
 fn Unit.setting_step(self) -> Length { @size / 10.pow(setting_places) }
 
@@ -81,6 +83,12 @@ pub fn fraction(length: Length) -> Text {
   common = rest.gcd(32)
   part = "{rest / common}/{32 / common}"
   if whole == 0 { part } else { "{whole} {part}" }
+}
+
+// Writes a measurement with its unit, and for inches also as a fraction.
+pub fn Unit.reading(self, length: Length) -> Text {
+  text = "{@measurement(length)} {@symbol}"
+  if self is :inches { "{text} ({fraction(length)})" } else { text }
 }
 
 // Writes an angle as a number of degrees, without a unit.

@@ -13,9 +13,9 @@ test "a measurement reads back to within half of its last place" (length: u32, u
 }
 
 test "a minimum is never rounded down" {
-  expect Unit.inches.minimum(inch) == "1.000"
-  expect Unit.inches.minimum(inch + 1) == "1.001"
-  expect Unit.millimeters.minimum(1) == "0.1"
+  expect Unit.inches.at_least(inch) == "at least 1.000 in"
+  expect Unit.inches.at_least(inch + 1) == "at least 1.001 in"
+  expect Unit.millimeters.at_least(1) == "at least 0.1 mm"
 }
 
 test "a setting says when it's rounded" {

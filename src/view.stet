@@ -3,9 +3,12 @@ import extra/term_ui as ui
 import extra/tui { Run, Style, row_width }
 import ./app { Action, App }
 import ./field { Field }
+import ./marks { Mark }
+import ./units { degrees }
 
 const key_style = Style { color: :cyan }
 const value_style = Style { bold: true }
+const selected_style = Style { color: :yellow, bold: true }
 const failure_style = Style { color: :red, bold: true }
 
 // `notice` is about the last key, and goes away at the next one.
@@ -25,7 +28,7 @@ pub fn show(edit state: State) {
   ui.with_size((columns, _) => {
     banner(state.app, columns)
     values(state.app, columns)
-    ui.column(height: :fill, () => body(state.app))
+    ui.column(height: :fill, () => body(state.app, columns))
     if state.notice is some(notice) { ui.styled_text([notice]) }
     key_help(state.app, columns)
   })
@@ -43,6 +46,10 @@ fn handle_keys(edit state: State) {
     if ui.is_pressed(:char(larger)) { state.act(:nudge(field, :up)) }
   }
 
+  if ui.is_pressed(:left) or ui.is_pressed(:up) { state.act(:step_mark(:down)) }
+  if ui.is_pressed(:right) or ui.is_pressed(:down) { state.act(:step_mark(:up)) }
+  if ui.is_pressed(:char('n')) { state.act(:change_mark_count(:down)) }
+  if ui.is_pressed(:char('N')) { state.act(:change_mark_count(:up)) }
   if ui.is_pressed(:char('f')) { state.act(:switch_step) }
   if ui.is_pressed(:char('e')) { state.act(:switch_edge) }
   if ui.is_pressed(:char('u')) { state.act(:switch_unit) }
@@ -83,7 +90,7 @@ fn banner(app: App, columns: Size) {
   }
 
   edge = Run { text: " {app.edge.name.upper_ascii()} edge fitted ", style }
-  flow(columns, [[edge], [Run { text: app.unit.name }]])
+  flow(columns, [[edge], [Run { text: "{app.unit.name}, {app.mark_count} marks" }]])
 }
 
 fn values(app: App, columns: Size) {
@@ -98,8 +105,31 @@ fn values(app: App, columns: Size) {
   }))
 }
 
-fn body(app: App) {
-  _ = app.cut() catch problem { return refusal(problem.explanation(app.unit)) }
+fn body(app: App, columns: Size) {
+  cut = app.cut() catch problem { return refusal(problem.explanation(app.unit)) }
+  measured = marks.measure(cut, app.mark_count)
+  ui.spacer()
+  readout(app, measured[app.selected], columns)
+  flow(columns, [
+    labeled("Circumference", app.unit.reading(cut.circumference())),
+    labeled("Line to pipe end", app.unit.at_least(cut.greatest_depth())),
+  ])
+}
+
+fn labeled(label: Str, value: Str, style: Style = value_style) -> List<Run> {
+  [Run { text: "{label} " }, Run { text: value, style }]
+}
+
+fn readout(app: App, mark: Mark, columns: Size) {
+  other_edge = app.edge.other().name
+  flow(columns, [
+    labeled("Mark", "{mark.number} at {degrees(mark.angle)}°", selected_style),
+    labeled("Around", app.unit.reading(mark.around), selected_style),
+    labeled("Line to cut", app.unit.reading(mark.depth), selected_style),
+  ])
+  ui.styled_text(
+    labeled("Grind {other_edge} edge back", app.unit.reading(mark.bevel), selected_style)
+  )
 }
 
 fn refusal(explanation: Str) {
@@ -111,11 +141,13 @@ fn refusal(explanation: Str) {
 
 fn key_help(app: App, columns: Size) {
   keys: List<(Str, Str)> = [
+    ("←→", "mark"),
     ("mbwa", "smaller"),
     ("MBWA", "larger"),
     ("f", if app.has_fine_steps { "coarse steps" } else { "fine steps" }),
     ("e", "edge"),
     ("u", "units"),
+    ("n/N", "fewer/more marks"),
     ("q", "quit"),
   ]
   flow(columns, keys.map(((key, help)) => {

@@ -38,3 +38,26 @@ test "a nudge out of range is explained until the next key" {
   expect says(screen_after("a".repeat(13)), "Angle has to stay between 0 and 180°.")
   expect not says(screen_after("a".repeat(13) + "A"), "has to stay")
 }
+
+const right = "\x1b[C"
+const left = "\x1b[D"
+
+test "the arrows step through the marks" {
+  expect says(screen_after(""), "Mark 0 at 0° Around 0.000 in (0) Line to cut 0.000 in (0)")
+  expect says(
+    screen_after(right.repeat(8)),
+    "Mark 8 at 180° Around 3.731 in (3 23/32) Line to cut 1.193 in (1 3/16)",
+  )
+  expect says(screen_after("u" + left), "Mark 15 at 337.5° Around 177.7 mm Line to cut 2.2 mm")
+  expect screen_after("\x1b[B\x1b[B\x1b[A") == screen_after(right)
+}
+
+test "the measurements follow the edge" {
+  expect says(screen_after(""), "Grind outside edge back 0.089 in")
+  expect says(screen_after("e" + right.repeat(8)), "Line to cut 1.371 in (1 3/8) Grind inside edge")
+}
+
+test "n and N change the number of marks" {
+  expect says(screen_after("N" + right), "Mark 1 at 15°")
+  expect says(screen_after("nnn" + right), "Mark 1 at 45°")
+}
