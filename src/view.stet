@@ -2,13 +2,13 @@
 import extra/term_ui as ui
 import extra/tui { Run, Style, row_width }
 import ./app { Action, App }
+import ./chart { selected_style }
 import ./field { Field }
 import ./marks { Mark }
 import ./units { degrees }
 
 const key_style = Style { color: :cyan }
 const value_style = Style { bold: true }
-const selected_style = Style { color: :yellow, bold: true }
 const failure_style = Style { color: :red, bold: true }
 
 // `notice` is about the last key, and goes away at the next one.
@@ -108,7 +108,7 @@ fn values(app: App, columns: Size) {
 fn body(app: App, columns: Size) {
   cut = app.cut() catch problem { return refusal(problem.explanation(app.unit)) }
   measured = marks.measure(cut, app.mark_count)
-  ui.spacer()
+  ui.canvas((edit frame) => chart.draw(edit frame, cut, measured, app.selected, app.unit))
   readout(app, measured[app.selected], columns)
   flow(columns, [
     labeled("Circumference", app.unit.reading(cut.circumference())),
