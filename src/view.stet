@@ -5,14 +5,18 @@ import ./app { Action, App }
 import ./chart { selected_style }
 import ./field { Field }
 import ./marks { Mark }
+import ./sheet
 import ./units { degrees }
 
 const key_style = Style { color: :cyan }
 const value_style = Style { bold: true }
 const failure_style = Style { color: :red, bold: true }
 
+// The table gives way if it would leave the curve narrower than this.
+const min_chart_columns = 32
+
 // `notice` is about the last key, and goes away at the next one.
-pub data State { app: App = App.new(), notice: Run? = none }
+pub data State { app: App = App.new(), shows_table: Bool = true, notice: Run? = none }
 
 // The small letter makes a value smaller, and the capital makes it larger.
 table nudge_keys(field: Field) -> (Char, Char) {
@@ -28,7 +32,7 @@ pub fn show(edit state: State) {
   ui.with_size((columns, _) => {
     banner(state.app, columns)
     values(state.app, columns)
-    ui.column(height: :fill, () => body(state.app, columns))
+    ui.column(height: :fill, () => body(state, columns))
     if state.notice is some(notice) { ui.styled_text([notice]) }
     key_help(state.app, columns)
   })
@@ -53,6 +57,7 @@ fn handle_keys(edit state: State) {
   if ui.is_pressed(:char('f')) { state.act(:switch_step) }
   if ui.is_pressed(:char('e')) { state.act(:switch_edge) }
   if ui.is_pressed(:char('u')) { state.act(:switch_unit) }
+  if ui.is_pressed(:char('t')) { state.shows_table = not state.shows_table }
   if ui.is_pressed(:char('q')) { ui.quit() }
 }
 
@@ -105,15 +110,39 @@ fn values(app: App, columns: Size) {
   }))
 }
 
-fn body(app: App, columns: Size) {
+fn body(state: State, columns: Size) {
+  app = state.app
   cut = app.cut() catch problem { return refusal(problem.explanation(app.unit)) }
   measured = marks.measure(cut, app.mark_count)
-  ui.canvas((edit frame) => chart.draw(edit frame, cut, measured, app.selected, app.unit))
+  ui.row(height: :fill, gap: 2, () => {
+    ui.canvas((edit frame) => chart.draw(edit frame, cut, measured, app.selected, app.unit))
+    lines = sheet.short_table(measured, app.unit)
+    if state.shows_table and columns - lines[0].size >= min_chart_columns {
+      mark_table(lines, app.selected)
+    }
+  })
+
   readout(app, measured[app.selected], columns)
   flow(columns, [
     labeled("Circumference", app.unit.reading(cut.circumference())),
     labeled("Line to pipe end", app.unit.at_least(cut.greatest_depth())),
   ])
+}
+
+// `lines` starts with the headings. The rest scroll to keep the selected mark near the middle.
+fn mark_table(lines: [Text], selected: Size) {
+  ui.canvas(width: :fixed(lines[0].size), (edit frame) => {
+    count = lines.size - 1
+    shown = min(frame.rows - 1, count)
+    if shown < 1 { return }
+
+    first = (selected - shown / 2).clamp(0, count - shown)
+    frame.put(0, 0, lines[0], Style { underline: true })
+    for number in first..first + shown {
+      style = if number == selected { Style { ..selected_style, reverse: true } } else { Style {} }
+      frame.put(0, 1 + number - first, lines[1 + number], style)
+    }
+  })
 }
 
 fn labeled(label: Str, value: Str, style: Style = value_style) -> List<Run> {
@@ -148,6 +177,7 @@ fn key_help(app: App, columns: Size) {
     ("e", "edge"),
     ("u", "units"),
     ("n/N", "fewer/more marks"),
+    ("t", "table"),
     ("q", "quit"),
   ]
   flow(columns, keys.map(((key, help)) => {

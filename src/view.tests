@@ -1,12 +1,13 @@
 // A Session runs the view with no terminal.
 
-// Returns the text on a screen of this size after these keys are typed.
-fn screen_after(keys: Str, size: (Int, Int) = (80, 24)) -> Text {
+// Returns a screen of this size after these keys are typed.
+fn frame_after(keys: Str, size: (Int, Int) = (80, 24)) -> tui.Frame {
   var state = State {}, session = ui.Session.new(size)
   session.send_keys(keys)
-  frame = session.render((edit provider) => with ui.View = edit provider { show(edit state) })
-  frame.text()
+  session.render((edit provider) => with ui.View = edit provider { show(edit state) })
 }
+
+fn screen_after(keys: Str, size: (Int, Int) = (80, 24)) -> Text { frame_after(keys, size).text() }
 
 // Returns whether the screen has these words, however they're spaced or wrapped.
 fn says(screen: Str, words: Str) -> Bool { screen.words().list().join(" ").contains(words) }
@@ -60,4 +61,21 @@ test "the measurements follow the edge" {
 test "n and N change the number of marks" {
   expect says(screen_after("N" + right), "Mark 1 at 15°")
   expect says(screen_after("nnn" + right), "Mark 1 at 45°")
+}
+
+test "the table is beside the curve until t hides it" {
+  expect screen_after("").contains("Mark  Around  To cut")
+  expect screen_after("").contains("   8   3.731   1.193")
+  expect screen_after("u").contains("   8    94.8    30.3")
+  expect not screen_after("t").contains("To cut")
+}
+
+test "the table scrolls to the selected mark" {
+  expect says(ui.highlighted_text(frame_after("NNNN" + left)), "71 7.358")
+}
+
+test "a joint that can't be made has no measurements until it's mended" {
+  screen = screen_after("B".repeat(18))
+  expect not screen.contains("Around") and not screen.contains("Circumference")
+  expect screen_after("B".repeat(18) + "b").contains("Mark  Around  To cut")
 }
