@@ -13,6 +13,7 @@ pub table Direction | sign: Int {
 
 pub type Action =
   | nudge(Field, Direction)
+  | set(Field, Int)
   | step_mark(Direction)
   | change_mark_count(Direction)
   | switch_unit
@@ -55,11 +56,17 @@ pub fn App.apply(edit self, action: Action) {
 
   claim (@edge != old @edge) == (action is :switch_edge)
 
+  // A value that's in range is always taken, exactly as it's given.
+  claim if action is :set(field, value) and 0 <= value <= field.limit() {
+    succeeds and field.value(@dimensions) == value
+  }
+
   match action {
     :nudge(field, direction) => {
       step = field.step(@unit, @has_fine_steps)
       @set(field, field.value(@dimensions) + direction.sign * step)
     }
+    :set(field, value) => @set(field, value)
     :step_mark(direction) => @selected = (@selected + direction.sign).floor_mod(@mark_count)
     :change_mark_count(:up) => @respace(marks.more_than(@mark_count))
     :change_mark_count(:down) => @respace(marks.fewer_than(@mark_count))
@@ -69,7 +76,9 @@ pub fn App.apply(edit self, action: Action) {
   }
 }
 
-spec fn Action.names(self, field: Field) -> Bool { self is :nudge(named, _) and named == field }
+spec fn Action.names(self, field: Field) -> Bool {
+  (self is :nudge(named, _) | :set(named, _)) and named == field
+}
 
 fn App.set(edit self, field: Field, value: Int) {
   @dimensions = field.changed(@dimensions, value) else fail OutOfRange { field }

@@ -3,6 +3,7 @@ import extra/term_ui as ui
 import extra/tui { Run, Style, row_width }
 import ./app { Action, App }
 import ./chart { selected_style }
+import ./entry
 import ./field { Field }
 import ./marks { Mark }
 import ./sheet
@@ -15,37 +16,47 @@ const failure_style = Style { color: :red, bold: true }
 // The table gives way if it would leave the curve narrower than this.
 const min_chart_columns = 32
 
-// `notice` is about the last key, and goes away at the next one.
-pub data State { app: App = App.new(), shows_table: Bool = true, notice: Run? = none }
+// A value that's being typed.
+pub data Prompt { field: Field, text: Text = "" }
 
-// The small letter makes a value smaller, and the capital makes it larger.
-table nudge_keys(field: Field) -> (Char, Char) {
-  :main   => ('m', 'M')
-  :branch => ('b', 'B')
-  :wall   => ('w', 'W')
-  :angle  => ('a', 'A')
+// `notice` is about the last key, and goes away at the next one.
+pub data State {
+  app: App = App.new(),
+  shows_table: Bool = true,
+  prompt: Prompt? = none,
+  notice: Run? = none,
+}
+
+// The small letter makes a value smaller, the capital makes it larger, and the digit asks for it.
+table keys_of(field: Field) -> (Char, Char, Char) {
+  :main   => ('m', 'M', '1')
+  :branch => ('b', 'B', '2')
+  :wall   => ('w', 'W', '3')
+  :angle  => ('a', 'A', '4')
 }
 
 // This runs again after every key, so the state is only changed inside a handler.
 pub fn show(edit state: State) {
-  handle_keys(edit state)
-  ui.with_size((columns, _) => {
-    banner(state.app, columns)
-    values(state.app, columns)
-    ui.column(height: :fill, () => body(state, columns))
-    if state.notice is some(notice) { ui.styled_text([notice]) }
-    key_help(state.app, columns)
-  })
-}
-
-fn handle_keys(edit state: State) {
   ui.intercept_keys(event => {
     if event is :key(_, _) { state.notice = none }
     false
   })
 
+  if state.prompt is none { handle_keys(edit state) }
+
+  ui.with_size((columns, _) => {
+    banner(state.app, columns)
+    values(state.app, columns)
+    ui.column(height: :fill, () => body(state, columns))
+    if state.notice is some(notice) { ui.styled_text([notice]) }
+    if state.prompt is none { key_help(state.app, columns) } else { prompt_line(edit state) }
+  })
+}
+
+fn handle_keys(edit state: State) {
   for field in Field.all {
-    (smaller, larger) = nudge_keys(field)
+    (smaller, larger, typed) = keys_of(field)
+    if ui.is_pressed(:char(typed)) { state.prompt = Prompt { field } }
     if ui.is_pressed(:char(smaller)) { state.act(:nudge(field, :down)) }
     if ui.is_pressed(:char(larger)) { state.act(:nudge(field, :up)) }
   }
@@ -62,10 +73,25 @@ fn handle_keys(edit state: State) {
 }
 
 fn State.act(edit self, action: Action) {
-  @app.apply(action) catch e {
-    limit = e.field.write(e.field.limit(), @app.unit)
-    @complain("{e.field.label} has to stay between 0 and {limit}.")
+  @app.apply(action) catch e { @explain_range(e.field) }
+}
+
+// The prompt stays open if the value is refused, so that it can be corrected.
+fn State.submit(edit self, prompt: Prompt) {
+  if not prompt.text.is_blank() {
+    @app.apply(:set(prompt.field, entry.read(prompt.text, prompt.field, @app.unit))) catch e {
+      return match e {
+        entry.EntryError(:not_a_number) => @complain("Type a number, such as 60.3 or 2 3/8.")
+        else => @explain_range(prompt.field)
+      }
+    }
   }
+
+  @prompt = none
+}
+
+fn State.explain_range(edit self, field: Field) {
+  @complain("{field.label} has to stay between 0 and {field.write(field.limit(), @app.unit)}.")
 }
 
 fn State.complain(edit self, message: Str) { @notice = Run { text: message, style: failure_style } }
@@ -100,7 +126,7 @@ fn banner(app: App, columns: Size) {
 
 fn values(app: App, columns: Size) {
   flow(columns, Field.all.map(field => {
-    (smaller, larger) = nudge_keys(field)
+    (smaller, larger, _) = keys_of(field)
     item: List<Run> = [
       Run { text: "{smaller}/{larger} ", style: key_style },
       Run { text: "{field.label} " },
@@ -168,12 +194,27 @@ fn refusal(explanation: Str) {
   ui.spacer()
 }
 
+// The input starts empty. If it held the value as it's shown, Enter alone could round the joint.
+fn prompt_line(edit state: State) {
+  var prompt = state.prompt else return
+  unit = if prompt.field is :angle { "degrees" } else { state.app.unit.symbol }
+  ui.row(() => {
+    ui.label("{prompt.field.label} ({unit}): ", style: key_style)
+    is_entered = ui.text_input("value", edit prompt.text, placeholder: "Enter sets it, Esc cancels")
+    state.prompt = prompt
+    if is_entered { state.submit(prompt) }
+  })
+
+  if ui.is_pressed(:escape) { state.prompt = none }
+}
+
 fn key_help(app: App, columns: Size) {
   keys: List<(Str, Str)> = [
     ("←→", "mark"),
     ("mbwa", "smaller"),
     ("MBWA", "larger"),
     ("f", if app.has_fine_steps { "coarse steps" } else { "fine steps" }),
+    ("1-4", "type a value"),
     ("e", "edge"),
     ("u", "units"),
     ("n/N", "fewer/more marks"),

@@ -79,3 +79,23 @@ test "a joint that can't be made has no measurements until it's mended" {
   expect not screen.contains("Around") and not screen.contains("Circumference")
   expect screen_after("B".repeat(18) + "b").contains("Mark  Around  To cut")
 }
+
+test "a digit asks for an exact value" {
+  expect says(screen_after("2"), "Branch OD (in):")
+  expect says(
+    screen_after("16 5/8\r260.3mm\r3.2\r422.5\r"),
+    "Main OD 6.625 in b/B Branch OD ~2.374 in w/W Wall 0.2 in a/A Angle 22.5°",
+  )
+  expect says(screen_after("260.3mm\ru"), "Branch OD 60.3 mm")
+}
+
+test "a prompt that's canceled or left empty changes nothing" {
+  expect screen_after(each("1\r", "19\x1b", "1uqM\x1b")) == screen_after("")
+}
+
+test "a value that's refused can be corrected" {
+  expect says(screen_after("13x\r"), "Type a number, such as 60.3 or 2 3/8. Main OD (in): 3x")
+  expect says(screen_after("13x\r\x7f\r"), "Main OD 3 in")
+  expect says(screen_after("4181\r"), "Angle has to stay between 0 and 180°.")
+  expect says(screen_after("u1" + "9".repeat(30) + "\r"), "between 0 and 100000 mm.")
+}
