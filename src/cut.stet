@@ -14,6 +14,8 @@ pub fn Edge.other(self) -> Edge {
   if self is :inside { :outside } else { :inside }
 }
 
+pub fn Edge.heading(self) -> Text { "{@name.upper_ascii()} edge fitted" }
+
 // A cut that's square through the wall, and brings `edge` against the main.
 pub data Cut { joint: Joint, edge: Edge }
 

@@ -11,6 +11,9 @@ import ./view { State }
 // Shows where to cut a branch pipe so that it sits on a main pipe. The keys are on the screen.
 data Options is cli.Cli {}
 
+// No file is ever replaced or removed.
+claim never uses files except [files.read, io.save_new]
+
 // How long the program has to finish after a signal such as SIGTERM.
 const time_to_stop = 5s
 

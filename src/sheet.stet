@@ -1,6 +1,8 @@
 // The table of marks, as text.
-import ./marks { Mark }
-import ./units { Unit }
+import ./cut { Cut, Edge }
+import ./field { Field }
+import ./marks { Mark, MarkCount }
+import ./units { Length, Unit, degrees, fraction }
 
 // A heading, and a cell for each mark.
 data Column { heading: Text, cells: List<Text> }
@@ -27,4 +29,66 @@ pub fn short_table(marks: [Mark], unit: Unit) -> List<Text> {
     column("Around", marks, mark => unit.measurement(mark.around)),
     column("To cut", marks, mark => unit.measurement(mark.depth)),
   ])
+}
+
+// In inches, a column of lengths has a second one beside it, with the same lengths as fractions.
+fn length_columns(
+  heading: Str,
+  marks: [Mark],
+  unit: Unit,
+  length: fn(Mark) -> Length,
+) -> List<Column> {
+  decimals = column(heading, marks, mark => unit.measurement(length(mark)))
+  if unit is :millimeters { return [decimals] }
+  [decimals, column("(tape)", marks, mark => fraction(length(mark)))]
+}
+
+fn full_table(marks: [Mark], unit: Unit) -> List<Text> {
+  var columns: List<Column> = [
+    column("Mark", marks, mark => "{mark.number}"),
+    column("Degrees", marks, mark => degrees(mark.angle)),
+  ]
+  columns += length_columns("Around", marks, unit, mark => mark.around)
+  columns += length_columns("Line to cut", marks, unit, mark => mark.depth)
+  columns += length_columns("Grind", marks, unit, mark => mark.bevel)
+  lay_out(columns)
+}
+
+// Says how to get from the table to a branch that fits.
+pub fn instructions(edge: Edge) -> Text {
+  """
+    1. Draw a line square around the branch, leaving room to its end.
+    2. Mark around the outside. Mark 0 is the throat, the shortest side.
+    3. At each mark, measure from the line toward the end, to the cut.
+    4. Cut square to the wall, so that the {edge.name} edge meets the main.
+    5. Where a mark says so, grind the {edge.other().name} edge back to clear it.
+    """
+}
+
+// The whole table as it's saved, which makes sense without the program.
+pub fn bench_sheet(cut: Cut, count: MarkCount, unit: Unit) -> Text {
+  var facts =
+    Field.all.map(field => (field.label, field.write(field.value(cut.joint.dimensions), unit)))
+  circumference = unit.reading(cut.circumference())
+  to_end = unit.at_least(cut.greatest_depth())
+  to_center = "{unit.reading(cut.line_to_center())} to where the center lines cross"
+  facts += [
+    ("Circumference", circumference),
+    ("Line to pipe end", to_end),
+    ("Line to center", to_center),
+  ]
+
+  rounding = match unit {
+    :inches => "Lengths are in inches, to the nearest 0.001, and for a tape to the nearest 1/32."
+    :millimeters => "Lengths are in millimeters, to the nearest 0.1."
+  }
+
+  paragraphs: List<Text> = [
+    "Pipe saddle template: {cut.edge.heading()}",
+    facts.map(((label, value)) => "{label.pad_end(17)} {value}").join("\n"),
+    instructions(cut.edge),
+    rounding,
+    full_table(marks.measure(cut, count), unit).join("\n"),
+  ]
+  paragraphs.join("\n\n") + "\n"
 }

@@ -6,11 +6,13 @@ import ./chart { selected_style }
 import ./entry
 import ./field { Field }
 import ./marks { Mark }
+import ./saving
 import ./sheet
 import ./units { degrees }
 
 const key_style = Style { color: :cyan }
 const value_style = Style { bold: true }
+const success_style = Style { color: :green, bold: true }
 const failure_style = Style { color: :red, bold: true }
 
 // The table gives way if it would leave the curve narrower than this.
@@ -69,6 +71,7 @@ fn handle_keys(edit state: State) {
   if ui.is_pressed(:char('e')) { state.act(:switch_edge) }
   if ui.is_pressed(:char('u')) { state.act(:switch_unit) }
   if ui.is_pressed(:char('t')) { state.shows_table = not state.shows_table }
+  if ui.is_pressed(:char('s')) { state.save() }
   if ui.is_pressed(:char('q')) { ui.quit() }
 }
 
@@ -88,6 +91,13 @@ fn State.submit(edit self, prompt: Prompt) {
   }
 
   @prompt = none
+}
+
+fn State.save(edit self) {
+  cut = @app.cut() catch _ { return @complain("Not saved: this joint can't be cut.") }
+  text = sheet.bench_sheet(cut, @app.mark_count, @app.unit)
+  name = saving.save(text) catch e { return @complain("Not saved: {e.unquoted()}") }
+  @notice = Run { text: "Saved the table as {name}.", style: success_style }
 }
 
 fn State.explain_range(edit self, field: Field) {
@@ -120,7 +130,7 @@ fn banner(app: App, columns: Size) {
     reverse: true,
   }
 
-  edge = Run { text: " {app.edge.name.upper_ascii()} edge fitted ", style }
+  edge = Run { text: " {app.edge.heading()} ", style }
   flow(columns, [[edge], [Run { text: "{app.unit.name}, {app.mark_count} marks" }]])
 }
 
@@ -219,6 +229,7 @@ fn key_help(app: App, columns: Size) {
     ("u", "units"),
     ("n/N", "fewer/more marks"),
     ("t", "table"),
+    ("s", "save"),
     ("q", "quit"),
   ]
   flow(columns, keys.map(((key, help)) => {

@@ -1,4 +1,8 @@
 // A Session runs the view with no terminal.
+import io
+import system { FakeDisk }
+
+with Fs, Disk, FileInfo, FileControl = FakeDisk.new()
 
 // Returns a screen of this size after these keys are typed.
 fn frame_after(keys: Str, size: (Int, Int) = (80, 24)) -> tui.Frame {
@@ -98,4 +102,20 @@ test "a value that's refused can be corrected" {
   expect says(screen_after("13x\r\x7f\r"), "Main OD 3 in")
   expect says(screen_after("4181\r"), "Angle has to stay between 0 and 180°.")
   expect says(screen_after("u1" + "9".repeat(30) + "\r"), "between 0 and 100000 mm.")
+}
+
+test "s saves the table that's on the screen" {
+  expect says(screen_after("euNs"), "Saved the table as saddle-1.txt.")
+  sheet = io.read_text("saddle-1.txt")
+  expect sheet.contains("OUTSIDE edge fitted") and says(sheet, "12 180 94.8 34.8")
+}
+
+test "nothing is saved for a joint that can't be made" {
+  expect says(screen_after("25\rs"), "Not saved: this joint can't be cut.")
+  expect Fs.files.is_empty()
+}
+
+test "a save that fails says so" {
+  Fs.free_bytes = 0
+  expect says(screen_after("s"), "Not saved:") and not Fs.files.has("saddle-1.txt")
 }

@@ -1,0 +1,32 @@
+import sim
+import system { FakeDisk }
+import tasks
+
+with Fs, Disk, FileInfo, FileControl = FakeDisk.new()
+
+test "a name that's taken is skipped" {
+  Fs.files["saddle-2.txt"] = copy "mine".bytes
+  expect save("first") == "saddle-1.txt" and save("second") == "saddle-3.txt"
+  expect Fs.files["saddle-1.txt"] == "first" and Fs.files["saddle-3.txt"] == "second"
+  expect Fs.files["saddle-2.txt"] == "mine"
+}
+
+test "saves at the same time each get their own file" {
+  texts: List<Text> = ["a", "b", "c"]
+  names = tasks.map(texts, text => save(text))
+  for at, name in names { expect Fs.files[name] == texts[at] }
+}
+
+test "whatever fails, a file is whole, and one that was reported as saved survives" {
+  Fs.files["saddle-1.txt"] = copy "mine".bytes
+  var saved: Text? = none
+  simulate(() => {
+    saved = save("table") catch _ { none }
+  })
+
+  Disk.restart(Sim.below(9))
+
+  expect Fs.files["saddle-1.txt"] == "mine"
+  if Fs.files.get("saddle-2.txt") is some(contents) { expect contents == "table" }
+  if saved is some(name) { expect Fs.files[name] == "table" }
+}

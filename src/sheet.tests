@@ -1,0 +1,48 @@
+import ./joint { Dimensions, Joint }
+import ./units { degree, inch }
+
+fn sheet_of(edge: cut.Edge, unit: Unit) -> Text {
+  dimensions = Dimensions { main: 4 * inch, branch: 2 * inch, wall: inch / 4, angle: 45 * degree }
+  joint = Joint(dimensions) catch _ { panic("it can be made") }
+  bench_sheet(Cut { joint, edge }, 8, unit)
+}
+
+test "the sheet has all that's needed at the bench" {
+  expect sheet_of(:inside, :inches) == """
+    Pipe saddle template: INSIDE edge fitted
+
+    Main OD           4 in
+    Branch OD         2 in
+    Wall              0.25 in
+    Angle             45°
+    Circumference     6.283 in (6 9/32)
+    Line to pipe end  at least 1.500 in
+    Line to center    3.578 in (3 19/32) to where the center lines cross
+
+    1. Draw a line square around the branch, leaving room to its end.
+    2. Mark around the outside. Mark 0 is the throat, the shortest side.
+    3. At each mark, measure from the line toward the end, to the cut.
+    4. Cut square to the wall, so that the inside edge meets the main.
+    5. Where a mark says so, grind the outside edge back to clear it.
+
+    Lengths are in inches, to the nearest 0.001, and for a tape to the nearest 1/32.
+
+    Mark  Degrees  Around   (tape)  Line to cut  (tape)  Grind  (tape)
+       0        0   0.000        0        0.000       0  0.250     1/4
+       1       45   0.785    25/32        0.321    5/16  0.095    3/32
+       2       90   1.571   1 9/16        0.956   31/32  0.000       0
+       3      135   2.356  2 11/32        1.382   1 3/8  0.000       0
+       4      180   3.142   3 5/32        1.500   1 1/2  0.000       0
+       5      225   3.927  3 15/16        1.382   1 3/8  0.000       0
+       6      270   4.712  4 23/32        0.956   31/32  0.000       0
+       7      315   5.498    5 1/2        0.321    5/16  0.095    3/32
+
+    """
+}
+
+test "the sheet follows the edge and the unit" {
+  sheet = sheet_of(:outside, :millimeters)
+  expect sheet.contains("OUTSIDE edge fitted") and not sheet.contains("INSIDE")
+  expect sheet.contains("grind the inside edge") and sheet.contains("Main OD           101.6 mm")
+  expect sheet.contains("   4      180    79.8         50.8    6.4")
+}
