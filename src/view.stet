@@ -5,18 +5,22 @@ import ./app { Action, App }
 import ./chart { selected_style }
 import ./entry
 import ./field { Field }
+import ./help { key_style }
 import ./marks { Mark }
 import ./saving
 import ./sheet
 import ./units { degrees }
 
-const key_style = Style { color: :cyan }
 const value_style = Style { bold: true }
 const success_style = Style { color: :green, bold: true }
 const failure_style = Style { color: :red, bold: true }
 
 // The table gives way if it would leave the curve narrower than this.
 const min_chart_columns = 32
+
+// A window that's smaller than this leaves out the less useful lines, to make room for the curve.
+const roomy_columns = 60
+const roomy_rows = 18
 
 // A value that's being typed.
 pub data Prompt { field: Field, text: Text = "" }
@@ -25,6 +29,7 @@ pub data Prompt { field: Field, text: Text = "" }
 pub data State {
   app: App = App.new(),
   shows_table: Bool = true,
+  shows_help: Bool = false,
   prompt: Prompt? = none,
   notice: Run? = none,
 }
@@ -44,14 +49,28 @@ pub fn show(edit state: State) {
     false
   })
 
+  if state.shows_help { return help_screen(edit state) }
   if state.prompt is none { handle_keys(edit state) }
+
+  ui.with_size((columns, rows) => {
+    is_roomy = columns >= roomy_columns and rows >= roomy_rows
+    banner(state.app, columns)
+    values(state.app, columns)
+    ui.column(height: :fill, () => body(state, columns, is_roomy))
+    if state.notice is some(notice) { ui.styled_text([notice]) }
+    if state.prompt is not none { return prompt_line(edit state) }
+    key_help(columns, if is_roomy { all_keys(state.app) } else { [("?", "help"), ("q", "quit")] })
+  })
+}
+
+fn help_screen(edit state: State) {
+  if ui.is_pressed(:char('?')) or ui.is_pressed(:escape) { state.shows_help = false }
+  if ui.is_pressed(:char('q')) { ui.quit() }
 
   ui.with_size((columns, _) => {
     banner(state.app, columns)
-    values(state.app, columns)
-    ui.column(height: :fill, () => body(state, columns))
-    if state.notice is some(notice) { ui.styled_text([notice]) }
-    if state.prompt is none { key_help(state.app, columns) } else { prompt_line(edit state) }
+    help.page(state.app)
+    key_help(columns, [("Esc", "back"), ("↑↓", "scroll")])
   })
 }
 
@@ -71,6 +90,7 @@ fn handle_keys(edit state: State) {
   if ui.is_pressed(:char('e')) { state.act(:switch_edge) }
   if ui.is_pressed(:char('u')) { state.act(:switch_unit) }
   if ui.is_pressed(:char('t')) { state.shows_table = not state.shows_table }
+  if ui.is_pressed(:char('?')) { state.shows_help = true }
   if ui.is_pressed(:char('s')) { state.save() }
   if ui.is_pressed(:char('q')) { ui.quit() }
 }
@@ -146,7 +166,7 @@ fn values(app: App, columns: Size) {
   }))
 }
 
-fn body(state: State, columns: Size) {
+fn body(state: State, columns: Size, is_roomy: Bool) {
   app = state.app
   cut = app.cut() catch problem { return refusal(problem.explanation(app.unit)) }
   measured = marks.measure(cut, app.mark_count)
@@ -159,6 +179,7 @@ fn body(state: State, columns: Size) {
   })
 
   readout(app, measured[app.selected], columns)
+  if not is_roomy { return }
   flow(columns, [
     labeled("Circumference", app.unit.reading(cut.circumference())),
     labeled("Line to pipe end", app.unit.at_least(cut.greatest_depth())),
@@ -218,8 +239,8 @@ fn prompt_line(edit state: State) {
   if ui.is_pressed(:escape) { state.prompt = none }
 }
 
-fn key_help(app: App, columns: Size) {
-  keys: List<(Str, Str)> = [
+fn all_keys(app: App) -> List<(Text, Text)> {
+  [
     ("←→", "mark"),
     ("mbwa", "smaller"),
     ("MBWA", "larger"),
@@ -230,10 +251,14 @@ fn key_help(app: App, columns: Size) {
     ("n/N", "fewer/more marks"),
     ("t", "table"),
     ("s", "save"),
+    ("?", "help"),
     ("q", "quit"),
   ]
-  flow(columns, keys.map(((key, help)) => {
-    item: List<Run> = [Run { text: key, style: key_style }, Run { text: " {help}" }]
+}
+
+fn key_help(columns: Size, keys: [(Text, Text)]) {
+  flow(columns, keys.map(((key, action)) => {
+    item: List<Run> = [Run { text: key, style: key_style }, Run { text: " {action}" }]
     item
   }))
 }

@@ -119,3 +119,85 @@ test "a save that fails says so" {
   Fs.free_bytes = 0
   expect says(screen_after("s"), "Not saved:") and not Fs.files.has("saddle-1.txt")
 }
+
+test "? shows the keys and how to mark the pipe" {
+  expect says(screen_after("?"), "Main OD smaller or larger, by 0.125 in")
+  expect says(screen_after("uf?"), "Wall smaller or larger, by 0.05 mm")
+  expect says(screen_after("e?"), "so that the outside edge meets the main")
+  expect screen_after(each("??", "?M\x1b")) == screen_after("")
+}
+
+test "the measurements are the same in any window that has room for them" {
+  screen = screen_after(right.repeat(3), (each(30, 40, 59, 60, 80, 250), each(12, 17, 18, 24, 70)))
+  expect says(screen, "Mark 3 at 67.5° Around 1.399 in (1 13/32) Line to cut 0.614 in (5/8)")
+  expect says(screen, "Grind outside edge back 0.000 in (0)")
+}
+
+test "a small window still has the curve, the reason for a refusal and the prompt" {
+  expect screen_after("", (40, 12)).contains("●")
+  expect says(screen_after("25\r", (40, 12)), "Make the branch smaller or the main larger.")
+  expect says(screen_after("1x\r", (40, 10)), "2 3/8. Main OD (in): x")
+}
+
+test "resizing the window changes nothing that's saved" (columns: u8, rows: u8) {
+  _ = screen_after("Maes")
+  _ = screen_after("Maes", (columns, rows))
+  expect io.read_text("saddle-2.txt") == io.read_text("saddle-1.txt")
+}
+
+const strokes: List<Text> = [
+  "m",
+  "M",
+  "b",
+  "B",
+  "w",
+  "W",
+  "a",
+  "A",
+  "f",
+  "e",
+  "u",
+  "n",
+  "N",
+  "t",
+  "?",
+  "1",
+  "2",
+  "3",
+  "4",
+  "0",
+  ".",
+  "\r",
+  "\r",
+  "\x1b",
+  left,
+  right,
+  "10\r",
+  "29\r",
+  "32\r",
+  "4179.99\r",
+  "1100000mm\r",
+]
+
+test "whatever is typed, the edge is shown, and only a joint that can be made has measurements" (
+  choices: List<u8>,
+  extra_columns: u8,
+  extra_rows: u8,
+) {
+  var state = State {}, session = ui.Session.new((20 + Int(extra_columns), 2 + extra_rows / 4))
+  for choice in choices.first_items(40) {
+    session.send_keys(strokes[choice % strokes.size])
+    frame = session.render((edit provider) => with ui.View = edit provider { show(edit state) })
+    screen = frame.text()
+    expect screen.starts_with(
+      if state.app.edge is :inside { " INSIDE edge" } else { " OUTSIDE edge" }
+    )
+
+    _ = state.app.cut() catch _ {
+      expect not ["Around", "To cut", "Line to", "Grind", "●"].any(word => screen.contains(word))
+      continue
+    }
+
+    expect not screen.contains("can't be cut")
+  }
+}
