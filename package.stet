@@ -5,3 +5,9 @@ limits src/main.stet
   may edit .
   may run nothing
   only src/saving may use files
+
+// This script reads back the table that the built program has saved.
+limits test/run.stet
+  may read .
+  may run $PROGRAM *
+  only test/run may use files

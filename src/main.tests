@@ -1,9 +1,10 @@
 // These tests run the real main on a fake terminal. Time is simulated, so waiting takes no time.
 import sockets { FakeSignals }
-import system { FakeEnv, FakeLog, FakeStdin, FakeStdout }
+import system { FakeDisk, FakeEnv, FakeLog, FakeStdin, FakeStdout }
 import unix { FakeTerminal }
 
 with Env = FakeEnv.new(),
+  Fs, Disk, FileInfo, FileControl = FakeDisk.new(),
   Log = FakeLog.new(),
   Signals = FakeSignals.new(),
   Stdin = FakeStdin { input: [], stays_open: true },
@@ -35,4 +36,14 @@ test "the terminal is put back after SIGTERM" {
 test "it says so if there's no terminal" {
   Terminal.attached = false
   expect main() == 1 and Log.lines.any(line => line.contains("can't use the terminal"))
+}
+
+test "a table that's saved after a resize is the same as one from before" {
+  run_as_written()
+  Stdin.after(1s, "Ms")
+  Terminal.after(2s, 33, 9)
+  Signals.after(2s, :winch)
+  Stdin.after(3s, "sq")
+  expect main() == 0 and Fs.files["saddle-2.txt"] == Fs.files["saddle-1.txt"]
+  expect Fs.files["saddle-1.txt"].contains("4.625 in")
 }

@@ -139,7 +139,7 @@ test "a small window still has the curve, the reason for a refusal and the promp
   expect says(screen_after("1x\r", (40, 10)), "2 3/8. Main OD (in): x")
 }
 
-test "resizing the window changes nothing that's saved" (columns: u8, rows: u8) {
+test "the same table is saved from a window of any size" (columns: u8, rows: u8) {
   _ = screen_after("Maes")
   _ = screen_after("Maes", (columns, rows))
   expect io.read_text("saddle-2.txt") == io.read_text("saddle-1.txt")

@@ -1,7 +1,7 @@
-// Types into the built program, PROGRAM, on a terminal of its own, and checks what it draws.
-//
-// Keep this to starting, a key or two and quitting. Test whole screens with a ui.Session.
+// Types into the built program, PROGRAM, on a terminal of its own, and checks what it draws and
+// saves.
 import exec
+import io
 import net
 import settings
 import tasks
@@ -31,6 +31,14 @@ fn main() {
   wait_for(terminal, edit screen, "Main OD 4.5 in")
   terminal.add("M".bytes)
   wait_for(terminal, edit screen, "Main OD 4.625 in")
+
+  // The largest pipes, at the shallowest angle and with the most marks.
+  terminal.add("ue1100000\r2100000\r40.01\rNNNNs".bytes)
+  wait_for(terminal, edit screen, "Saved the table as saddle-1.txt.")
+  rows = io.read_text("saddle-1.txt").lines().map(line => line.words().list().join(" "))
+
+  // For equal pipes, the far side is the diameter over the angle's tangent from the line.
+  if not rows.has("36 180 157079.6 572957789.3 22411.8") { panic("mark 36 is wrong in {rows}") }
   terminal.add("q".bytes)
 
   // Read to the end, since it can't end while the terminal's buffer is full.
