@@ -13,3 +13,18 @@
 5. The screen and the saved table always say which edge is being fitted.
 6. A number that I read is the nearest one that the table's rounding allows.
 7. Saving never replaces a file, and never says that it saved when it didn't.
+
+## Other rules
+- It starts with a 2.375 in branch whose wall is 0.154 in, on a 4.5 in main at 60°, with the inside edge fitted and 16 marks. Nothing is remembered between runs.
+- A size can be from 0 to 100 m, and the angle from 0° to 180°. A nudge or a typed value outside that is refused, and the value stays as it was.
+- An angle above 90° gives the same table as 180° minus that angle.
+- A wall of zero is refused for both edges.
+- A nudge adds or subtracts exactly one step, in the unit that's shown, and doesn't move to a round number.
+- Coarse steps are 1/8 in or 5 mm for a diameter, 0.01 in or 0.5 mm for the wall, and 5°. Fine steps are 0.005 in or 0.1 mm, 0.001 in or 0.05 mm, and 0.5°.
+- A typed length is kept to the nearest nanometer, and a typed angle to the nearest 0.01°. A decimal comma is refused.
+- A size is shown to four places at most, with ~ in front if that rounds it. The exact size is what's used.
+- Measurements are rounded to the nearest 0.001 in, 1/32 in or 0.1 mm, and a tie goes up. "Line to pipe end" is always rounded up, and covers the cut between the marks too.
+- There are 8, 12, 16, 24, 36, 48 or 72 marks. Changing the count selects the nearest new mark.
+- "Grind" is measured along the branch, at the other edge. The wall between the two edges has to follow the main's curve, and isn't in the table.
+- The saved table also gives the distance along the branch from the reference line to where the center lines cross.
+- The curve is stretched to fit the window, so it isn't to scale. A small window leaves out the list of keys and the overall lengths, then the table, and then the curve.
