@@ -50,9 +50,10 @@ pub fn App.apply(edit self, action: Action) {
   claim if action is :switch_unit { identical(self, App { ..old self, unit: @unit }) }
 
   // A value changes only if the action names it, and the edge only when it's switched.
-  claim every field: Field {
-    if not action.names(field) { field.value(@dimensions) == field.value(old @dimensions) }
-  }
+  claim action.names(:main) or @dimensions.main == old @dimensions.main
+  claim action.names(:branch) or @dimensions.branch == old @dimensions.branch
+  claim action.names(:wall) or @dimensions.wall == old @dimensions.wall
+  claim action.names(:angle) or @dimensions.angle == old @dimensions.angle
 
   claim (@edge != old @edge) == (action is :switch_edge)
 
@@ -92,6 +93,7 @@ fn App.respace(edit self, count: MarkCount) {
 
 // Fails with the reason if the joint can't be made.
 pub fn App.cut(self) -> Cut {
+  claim succeeds == joint.can_be_made(@dimensions)
   claim if succeeds {
     result.joint.dimensions == @dimensions and result.edge == @edge
   }

@@ -27,11 +27,14 @@ pub type Joint { pub readonly dimensions: Dimensions }
   claim 0 < @dimensions.branch - 2 * @dimensions.wall < @dimensions.branch
   claim @dimensions.angle % straight != 0
 
+pub spec fn can_be_made(dimensions: Dimensions) -> Bool {
+  dimensions.branch <= dimensions.main
+    and 0 < 2 * dimensions.wall < dimensions.branch
+    and 0 < dimensions.angle < 180 * degree
+}
+
 pub fn Joint.new(dimensions: Dimensions) -> Joint {
-  claim succeeds
-    == (dimensions.branch <= dimensions.main
-      and 0 < 2 * dimensions.wall < dimensions.branch
-      and 0 < dimensions.angle < 180 * degree)
+  claim succeeds == can_be_made(dimensions)
   claim if succeeds { result.dimensions == dimensions }
 
   Dimensions { main, branch, wall, angle } = dimensions
