@@ -56,11 +56,22 @@ pub fn App.apply(edit self, action: Action) {
   claim action.names(:angle) or @dimensions.angle == old @dimensions.angle
 
   claim (@edge != old @edge) == (action is :switch_edge)
+  claim (@unit != old @unit) == (action is :switch_unit)
+  claim (@has_fine_steps != old @has_fine_steps) == (action is :switch_step)
 
-  // A value that's in range is always taken, exactly as it's given.
-  claim if action is :set(field, value) and 0 <= value <= field.limit() {
-    succeeds and field.value(@dimensions) == value
+  // A value that's in range is always taken, exactly as it's given, and any other is refused.
+  claim if action is :set(field, value) {
+    succeeds == field.allows(value) and if succeeds { field.value(@dimensions) == value }
   }
+
+  // A nudge moves by exactly one step of the unit that's shown, unless that would leave the range.
+  claim if action is :nudge(field, direction) {
+    wanted = (old self).one_step_away(field, direction)
+    succeeds == field.allows(wanted) and if succeeds { field.value(@dimensions) == wanted }
+  }
+
+  // Nothing else is refused, and a refusal names the value.
+  claim if fails OutOfRange { field } { action.names(field) }
 
   match action {
     :nudge(field, direction) => {
@@ -79,6 +90,11 @@ pub fn App.apply(edit self, action: Action) {
 
 spec fn Action.names(self, field: Field) -> Bool {
   (self is :nudge(named, _) | :set(named, _)) and named == field
+}
+
+spec fn App.one_step_away(self, field: Field, direction: Direction) -> Int {
+  step = field.step(@unit, @has_fine_steps)
+  field.value(@dimensions) + if direction is :up { step } else { -step }
 }
 
 fn App.set(edit self, field: Field, value: Int) {

@@ -11,6 +11,11 @@ pub table Field | label: Str {
 }
 
 pub fn Field.value(self, dimensions: Dimensions) -> Size {
+  claim if self is :main { result == dimensions.main }
+  claim if self is :branch { result == dimensions.branch }
+  claim if self is :wall { result == dimensions.wall }
+  claim if self is :angle { result == dimensions.angle }
+
   match self {
     :main => dimensions.main
     :branch => dimensions.branch
@@ -21,7 +26,7 @@ pub fn Field.value(self, dimensions: Dimensions) -> Size {
 
 // Returns the dimensions with this field set to `value`, or none if that's out of its range.
 pub fn Field.changed(self, dimensions: Dimensions, value: Int) -> Dimensions? {
-  claim (result is not none) == (0 <= value <= @limit())
+  claim (result is not none) == @allows(value)
   claim if result is some(changed) { @value(changed) == value }
 
   match self {
@@ -33,8 +38,12 @@ pub fn Field.changed(self, dimensions: Dimensions, value: Int) -> Dimensions? {
 }
 
 pub fn Field.limit(self) -> Size {
+  claim result == if self is :angle { 18_000 } else { 100_000_000_000 }  // 180° or 100 m
+
   if self is :angle { straight } else { max_size }
 }
+
+pub spec fn Field.allows(self, value: Int) -> Bool { 0 <= value <= @limit() }
 
 // Writes a value of this field, with its unit.
 pub fn Field.write(self, value: Size, unit: Unit) -> Text {
@@ -42,7 +51,23 @@ pub fn Field.write(self, value: Size, unit: Unit) -> Text {
 }
 
 // Returns how far one key moves this field.
-pub fn Field.step(self, unit: Unit, is_fine: Bool) -> Size { step_of(self, unit, is_fine) }
+pub fn Field.step(self, unit: Unit, is_fine: Bool) -> Size {
+  claim result == if is_fine { promised_steps(self, unit).1 } else { promised_steps(self, unit).0 }
+
+  step_of(self, unit, is_fine)
+}
+
+// The coarse and the fine step that NOTES.md gives. They're written out, so that they don't depend
+// on the code's constants.
+spec fn promised_steps(field: Field, unit: Unit) -> (Int, Int) {
+  match (field, unit) {
+    (:main | :branch, :inches) => (3_175_000, 127_000)       // 1/8 in, 0.005 in
+    (:main | :branch, :millimeters) => (5_000_000, 100_000)  // 5 mm, 0.1 mm
+    (:wall, :inches) => (254_000, 25_400)                    // 0.01 in, 0.001 in
+    (:wall, :millimeters) => (500_000, 50_000)               // 0.5 mm, 0.05 mm
+    (:angle, _) => (500, 50)                                 // 5°, 0.5°
+  }
+}
 
 table step_of(field: Field, unit: Unit, is_fine: Bool) -> Size {
   :angle | _            | false => 5 * degree
