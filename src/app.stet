@@ -39,6 +39,10 @@ pub type App {
   pub readonly selected: Size = 0,
 }
   claim @selected < @mark_count
+  claim marks.is_offered(@mark_count)
+
+  // The throat, both sides and the far side always get a mark.
+  claim @mark_count % 4 == 0
 
 pub fn App.new() -> App { App {} }
 
@@ -73,6 +77,23 @@ pub fn App.apply(edit self, action: Action) {
   // Nothing else is refused, and a refusal names the value.
   claim if fails OutOfRange { field } { action.names(field) }
 
+  // The count moves to the next that's offered, and the selection to the nearest new mark.
+  claim @mark_count == match action {
+    :change_mark_count(:up) => marks.more_than(old @mark_count)
+    :change_mark_count(:down) => marks.fewer_than(old @mark_count)
+    else => old @mark_count
+  }
+
+  claim if action is :change_mark_count(_) { @has_nearest_mark_to(old self) }
+
+  // An arrow moves by one mark, around the pipe, and nothing else moves the selection.
+  claim match action {
+    :step_mark(:up) => @selected == (old @selected + 1) % @mark_count
+    :step_mark(:down) => (@selected + 1) % @mark_count == old @selected
+    :change_mark_count(_) => true
+    else => @selected == old @selected
+  }
+
   match action {
     :nudge(field, direction) => {
       step = field.step(@unit, @has_fine_steps)
@@ -97,12 +118,26 @@ spec fn App.one_step_away(self, field: Field, direction: Direction) -> Int {
   field.value(@dimensions) + if direction is :up { step } else { -step }
 }
 
+// Whether no mark is nearer than the selected one to the place that `earlier` had selected.
+spec fn App.has_nearest_mark_to(self, earlier: App) -> Bool {
+  every other in 0..@mark_count { @gap(@selected, earlier) <= @gap(other, earlier) }
+}
+
+// How far this mark is from the one that `earlier` had selected, by the shorter way around. A whole
+// turn is the product of the two counts, which makes it a whole number.
+spec fn App.gap(self, mark: Int, earlier: App) -> Int {
+  one_way = (mark * earlier.mark_count - earlier.selected * @mark_count).abs()
+  min(one_way, @mark_count * earlier.mark_count - one_way)
+}
+
 fn App.set(edit self, field: Field, value: Int) {
   @dimensions = field.changed(@dimensions, value) else fail OutOfRange { field }
 }
 
 // Selects the new mark that's nearest to the old one.
 fn App.respace(edit self, count: MarkCount) {
+  proved require marks.is_offered(count)
+
   @selected = (@selected * count + @mark_count / 2) / @mark_count % count
   @mark_count = count
 }

@@ -38,3 +38,11 @@ test "changing the count keeps the place on the pipe" {
   app.apply(:change_mark_count(:up))
   expect (app.selected, app.mark_count) == (6, 24)
 }
+
+test "a place between two new marks goes to the nearer" {
+  // Of 16 marks, 1 is at 22.5°, 3 at 67.5° and 15 at 337.5°. Twelve marks are 30° apart.
+  (before, after) = each((1, 1), (3, 2), (15, 11))
+  var app = app_after(List.filled(before, Action.step_mark(:up)))
+  app.apply(:change_mark_count(:down))
+  expect (app.selected, app.mark_count) == (after, 12)
+}
