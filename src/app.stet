@@ -145,6 +145,7 @@ fn App.respace(edit self, count: MarkCount) {
 // Fails with the reason if the joint can't be made.
 pub fn App.cut(self) -> Cut {
   claim succeeds == joint.can_be_made(@dimensions)
+  claim if fails joint.Problem(problem) { problem.is_true_of(@dimensions) }
   claim if succeeds {
     result.joint.dimensions == @dimensions and result.edge == @edge
   }

@@ -33,9 +33,21 @@ pub spec fn can_be_made(dimensions: Dimensions) -> Bool {
     and 0 < dimensions.angle < 180 * degree
 }
 
+pub spec fn Problem.is_true_of(self, dimensions: Dimensions) -> Bool {
+  match self {
+    :no_main => dimensions.main == 0
+    :no_branch => dimensions.branch == 0
+    :branch_too_wide(excess) => excess > 0 and dimensions.branch == dimensions.main + excess
+    :no_wall => dimensions.wall == 0
+    :no_bore => dimensions.branch - 2 * dimensions.wall <= 0
+    :parallel => dimensions.angle is 0 | 18_000
+  }
+}
+
 pub fn Joint.new(dimensions: Dimensions) -> Joint {
   claim succeeds == can_be_made(dimensions)
   claim if succeeds { result.dimensions == dimensions }
+  claim if fails Problem(problem) { problem.is_true_of(dimensions) }
 
   Dimensions { main, branch, wall, angle } = dimensions
   if main == 0 { fail Problem.no_main }

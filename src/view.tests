@@ -39,6 +39,28 @@ test "a joint that can't be made is explained" {
   expect says(screen_after("a".repeat(12)), "The pipes are parallel")
 }
 
+test "each refusal gives its own reason and its remedy, and nothing else" {
+  (keys, reason) = each(
+    ("10\r", "The main pipe has no diameter. Make it larger than zero."),
+    ("20\r", "The branch has no diameter. Make it larger than zero."),
+    (
+      "u2120\r",
+      "The branch is wider than the main by 5.7 mm, so its sides would hang past the main. Make "
+        + "the branch smaller or the main larger.",
+    ),
+    ("30\r", "The branch's wall has no thickness. Make it larger than zero."),
+    (
+      "31 3/16\r",
+      "The wall is at least half of the branch's diameter, which leaves no hole and no inside "
+        + "edge. Make the wall thinner or the branch larger.",
+    ),
+    ("40\r", "The pipes are parallel, so they never cross. Use an angle between 0° and 180°."),
+    ("4180\r", "The pipes are parallel, so they never cross. Use an angle between 0° and 180°."),
+  )
+  screen = screen_after(each("", "e") + keys)
+  expect says(screen, "° This joint can't be cut, so there's no table. {reason} ←→ mark")
+}
+
 test "a nudge out of range is explained until the next key" {
   expect says(screen_after("a".repeat(13)), "Angle has to stay between 0 and 180°.")
   expect not says(screen_after("a".repeat(13) + "A"), "has to stay")
