@@ -37,3 +37,37 @@ test "a fraction is in its lowest terms" {
 test "an angle has only the places that it needs" {
   expect [degrees(0), degrees(1), degrees(2250), degrees(9000)] == ["0", "0.01", "22.5", "90"]
 }
+
+// Reads a number that has no spare zeros as a count of its last possible place.
+fn read_short(text: Str, places: Size) -> Int {
+  (whole, part) = text.cut('.')
+  if part is some(digits) {
+    expect 1 <= digits.size <= places and not digits.ends_with("0")
+  }
+
+  "{whole}{(part else "").pad_end(places, '0')}".parse_digits(10) else panic("it isn't a number")
+}
+
+test "every angle is written exactly" {
+  for angle in 0..=36_000 { expect read_short(degrees(angle), 2) == angle }
+}
+
+test "a setting is exact, or else it's marked and is the nearest" (
+  steps: u32,
+  extra: u16,
+  unit: Unit,
+) {
+  (step, suffix) = if unit is :inches { (2540, " in") } else { (100, " mm") }
+  length = steps * step + each(0, extra, step / 2 - 1, step / 2)
+  text = unit.setting(length)
+  error = read_short(text.trim_prefix("~").trim_suffix(suffix), 4) * step - length
+  expect -step < 2 * error <= step
+  expect text.starts_with("~") == (error != 0) and text.ends_with(suffix)
+}
+
+test "a gap never reads as zero, and is only vague if it's too small to write" {
+  expect Unit.inches.difference(each(1, 2539)) == "less than 0.0001 in"
+  expect Unit.inches.difference(2540) == "0.0001 in"
+  expect Unit.millimeters.difference(each(1, 99)) == "less than 0.0001 mm"
+  expect Unit.millimeters.difference(100) == "0.0001 mm"
+}
