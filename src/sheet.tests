@@ -1,4 +1,5 @@
 import ./joint { Dimensions, Joint }
+import ./model { Model }
 import ./units { degree, inch }
 
 fn sheet_of(edge: cut.Edge, unit: Unit) -> Text {
@@ -45,4 +46,36 @@ test "the sheet follows the edge and the unit" {
   expect sheet.contains("OUTSIDE edge fitted") and not sheet.contains("INSIDE")
   expect sheet.contains("grind the inside edge") and sheet.contains("Main OD           101.6 mm")
   expect sheet.contains("   4      180    79.8         50.8    6.4")
+}
+
+fn sheet_for(wanted: Model) -> Text {
+  Model { main, branch, wall, angle, .. } = wanted
+  joint = Joint(Dimensions { main, branch, wall, angle }) catch _ { panic("it can be made") }
+  cut = Cut { joint, edge: if wanted.fits_inside { :inside } else { :outside } }
+  bench_sheet(cut, wanted.count, if wanted.is_metric { :millimeters } else { :inches })
+}
+
+test "every number on the sheet is the model's, rounded" (seed: u64) {
+  joint = model.random_joint(seed)
+  joint.check_sheet(sheet_for(joint))
+}
+
+test "so it is at the limits of every value" {
+  joint = Model {
+    ..each(model.odd_joints),
+    fits_inside: each(true, false),
+    is_metric: each(true, false),
+  }
+
+  joint.check_sheet(sheet_for(joint))
+}
+
+test "the pipe's end leaves room for a cut that's longest at its sides" {
+  expect sheet_for(model.odd_joints[0]).contains("Line to pipe end  at least 1.245 in\n")
+}
+
+test "an angle above 90° gives the same sheet as 180° minus that angle" (seed: u64) {
+  joint = model.random_joint(seed)
+  sheets = [joint, Model { ..joint, angle: 18_000 - joint.angle }].map(sheet_for)
+  expect sheets[0].cut_text("Circumference").1 == sheets[1].cut_text("Circumference").1
 }

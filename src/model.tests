@@ -1,0 +1,239 @@
+// A slow model of what a welder should read, and checks of printed text against it. It finds the
+// cut by sliding points along the branch until they touch the main. It calls none of the program's
+// code and uses none of its constants, so that one slip can't change both.
+import math { pi }
+import random
+
+// Sizes are in nanometers, and the angle is in hundredths of a degree.
+pub data Model {
+  main: Int = 114_300_000,
+  branch: Int = 60_325_000,
+  wall: Int = 3_911_600,
+  angle: Int = 6000,
+  fits_inside: Bool = true,
+  is_metric: Bool = false,
+  count: Int = 16,
+}
+
+pub const counts = [8, 12, 16, 24, 36, 48, 72]
+const largest = 100_000_000_000
+
+// Returns a joint that can be made, on a main from 2 mm to 100 m. Equal diameters, right angles and
+// the shallowest angles are common.
+pub fn random_joint(seed: u64) -> Model {
+  var rng = random.new(seed)
+  main = (2e6 * 50_000.0.pow(rng.float())).to_int_clamped(0, largest)
+  branch = match rng.below(6) {
+    0 => main
+    1 => main - rng.below(1000)
+    else => main - rng.below(main * 9 / 10)
+  }
+
+  Model {
+    main,
+    branch,
+    wall: 1 + rng.below(branch / 2 - 1),
+    angle: if rng.below(4) == 0 { [1, 9000, 17_999][rng.below(3)] } else { 1 + rng.below(17_999) },
+    fits_inside: rng.below(2) == 0,
+    is_metric: rng.below(2) == 0,
+    count: counts[rng.below(counts.size)],
+  }
+}
+
+// Joints at the limits of every value, and a common one whose longest point is at its sides.
+pub const odd_joints: List<Model> = [
+  Model { branch: 114_300_000, wall: 6_019_800, angle: 9000 },
+  Model { main: 3, branch: 3, wall: 1, angle: 1 },
+  Model { main: largest, branch: 3, wall: 1, angle: 17_999 },
+  Model { main: largest, branch: largest, wall: 1, angle: 1, count: 72 },
+  Model { main: largest, branch: largest, wall: largest / 2 - 1, angle: 17_999, count: 8 },
+]
+
+// Returns how far along the branch an edge touches the main, from where the center lines cross.
+fn Model.contact(self, is_inside: Bool, turn: F64) -> F64 {
+  main = F64(@main) / 2.0
+  radius = F64(@branch - if is_inside { 2 * @wall } else { 0 }) / 2.0
+  angle = F64(min(@angle, 18_000 - @angle)) * pi / 18_000.0
+  toward_throat = radius * (2.0 * pi * turn).cos()
+
+  // A point that's y to the side of the main's center line and z above it is clear of the main if
+  // z² ≥ main² - y². Here y² is radius² - toward_throat², which keeps its digits at the sides.
+  least_z_squared = (main - radius) * (main + radius) + toward_throat * toward_throat
+  rise = angle.sin()
+  start = -toward_throat * angle.cos()
+  var blocked = -1e15, clear = 1e15
+  for _ in 0..60 {
+    along = (blocked + clear) / 2.0
+    z = start + along * rise
+    if z > 0.0 and z * z >= least_z_squared { clear = along } else { blocked = along }
+  }
+
+  clear
+}
+
+pub fn Model.line_to_center(self) -> F64 { @contact(@fits_inside, 0.0) }
+pub fn Model.circumference(self) -> F64 { pi * F64(@branch) }
+pub fn Model.around(self, mark: Int) -> F64 { @circumference() * @turn(mark) }
+pub fn Model.depth(self, mark: Int) -> F64 { @depth_at(@turn(mark)) }
+
+pub fn Model.grind(self, mark: Int) -> F64 {
+  max(@contact(not @fits_inside, @turn(mark)) - @contact(@fits_inside, @turn(mark)), 0.0)
+}
+
+fn Model.turn(self, mark: Int) -> F64 { F64(mark) / F64(@count) }
+fn Model.depth_at(self, turn: F64) -> F64 { @line_to_center() - @contact(@fits_inside, turn) }
+
+// Searches half of the cut for its longest point, again and again around the best so far.
+pub fn Model.greatest_depth(self) -> F64 {
+  var best = 0.25, step = 0.25 / 4.0
+  for _ in 0..26 {
+    turns = List.filled_by(9, at => best + F64(at - 4) * step)
+    best = turns.min_by(turn => @contact(@fits_inside, turn)) else panic("there are nine")
+    step /= 4.0
+  }
+
+  @depth_at(best)
+}
+
+pub fn Model.heading(self) -> Str {
+  if @fits_inside { "INSIDE edge fitted" } else { "OUTSIDE edge fitted" }
+}
+
+pub fn Model.other_edge(self) -> Str {
+  if @fits_inside { "outside" } else { "inside" }
+}
+
+// Reading what was printed
+
+// The program rounds a length to a nanometer first, and both it and the model use floats.
+const slack = 2.0
+
+// Takes text a word at a time, however it's spaced or wrapped.
+pub type Reader { words: List<Text>, at: Size = 0 }
+
+pub fn Reader.new(text: Str) -> Reader { Reader { words: text.words().map(word => copy word) } }
+
+// Starts to read after the first `label` in `text`.
+pub fn after(text: Str, label: Str) -> Reader {
+  (_, rest) = text.words().list().join(" ").cut_text(label)
+  Reader(rest else panic("there's no {label} in {text}"))
+}
+
+pub fn Reader.is_done(self) -> Bool { @at == @words.size }
+
+pub fn Reader.next(edit self) -> Text {
+  @at += 1
+  @words[@at - 1]
+}
+
+pub fn Reader.skip(edit self, words: Str) {
+  for word in words.words() { expect @next() == word }
+}
+
+fn number(text: Str) -> F64 { text.to_float() else panic("{text} isn't a number") }
+
+fn Model.step(self) -> F64 {
+  if @is_metric { 100_000.0 } else { 25_400.0 }
+}
+
+fn Model.symbol(self) -> Str {
+  if @is_metric { "mm" } else { "in" }
+}
+
+// Returns the nanometers that a measurement stands for.
+fn Model.read(self, word: Str) -> F64 {
+  (whole, part) = word.cut('.')
+  expect part?.size == if @is_metric { 1 } else { 3 }
+  number("{whole}{part else ""}") * @step()
+}
+
+// Checks a number such as "1.399".
+pub fn Model.check_decimal(self, word: Str, exact: F64) {
+  expect (@read(word) - exact).abs() <= @step() / 2.0 + slack
+}
+
+// Checks inches such as "1 13/32", "5/8" or "2".
+pub fn check_tape(text: Str, exact: F64) {
+  inches = text.words().list().sum(word => match word.cut('/') {
+    (above, some(below)) => number(above) / number(below)
+    (whole, none) => number(whole)
+  })
+
+  expect (inches * 32.0).round() == inches * 32.0
+  expect (inches * 25.4e6 - exact).abs() <= 25.4e6 / 64.0 + slack
+}
+
+// Checks a length such as "1.399 in (1 13/32)" or "35.5 mm".
+pub fn Model.check_reading(self, edit reader: Reader, exact: F64) {
+  @check_decimal(reader.next(), exact)
+  reader.skip(@symbol())
+  if @is_metric { return }
+
+  var tape = reader.next()
+  if not tape.ends_with(")") { tape += " {reader.next()}" }
+  expect tape.starts_with("(") and tape.ends_with(")")
+  check_tape(tape.trim_chars(ascii_set("()")), exact)
+}
+
+// Checks the circumference, and that the pipe's end leaves room for the whole cut and no more.
+pub fn Model.check_overall_lengths(self, edit reader: Reader) {
+  reader.skip("Circumference")
+  @check_reading(edit reader, @circumference())
+  reader.skip("Line to pipe end at least")
+  expect -slack <= @read(reader.next()) - @greatest_depth() < @step() + slack
+  reader.skip(@symbol())
+}
+
+// Checks the four values that were set, wherever they are in `text`.
+pub fn Model.check_values(self, text: Str) {
+  size = if @is_metric { 1e6 } else { 25.4e6 }
+  for (label, exact) in [("Main OD", @main), ("Branch OD", @branch), ("Wall", @wall)] {
+    var reader = after(text, label)
+    word = reader.next()
+    error = (number(word.trim_prefix("~")) * size).round() - F64(exact)
+    expect error.abs() <= size / 20_000.0 and word.starts_with("~") == (error != 0.0)
+    reader.skip(@symbol())
+  }
+
+  var reader = after(text, "Angle")
+  expect reader.next() == "{F64(@angle) / 100.0}°"
+}
+
+pub fn Model.degrees(self, mark: Int) -> Text { "{360.0 * F64(mark) / F64(@count)}" }
+
+// Checks every number in a saved table.
+pub fn Model.check_sheet(self, sheet: Str) {
+  expect sheet.starts_with("Pipe saddle template: {@heading()}\n")
+  expect sheet.contains("grind the {@other_edge()} edge back")
+  expect sheet.contains(if @is_metric { "are in millimeters" } else { "are in inches" })
+  @check_values(sheet)
+
+  var reader = after(sheet, "°")
+  @check_overall_lengths(edit reader)
+  reader.skip("Line to center")
+  @check_reading(edit reader, @line_to_center())
+
+  // Cells are two spaces or more apart, since a fraction has one space inside it.
+  lines = sheet.lines().last_items(@count + 1).map(line => {
+    line.split_text("  ").filter_map(cell => if cell.is_blank() { none } else { copy cell.trim() })
+  })
+
+  expect lines[0].filter(cell => cell != "(tape)").join(", ")
+    == "Mark, Degrees, Around, Line to cut, Grind"
+
+  width = if @is_metric { 1 } else { 2 }
+  for mark, cells in lines[1..] {
+    expect cells.size == 2 + 3 * width and cells[0] == "{mark}" and cells[1] == @degrees(mark)
+    for column, exact in [@around(mark), @depth(mark), @grind(mark)] {
+      @check_decimal(cells[2 + column * width], exact)
+      if not @is_metric { check_tape(cells[3 + column * width], exact) }
+    }
+  }
+}
+
+test "the model agrees with a joint that was worked out by hand" {
+  // For equal pipes at a right angle, the inside edge's sides are R - √(R² - r²) from the line.
+  model = odd_joints[0]
+  expect (model.greatest_depth() / 25.4e6 - 1.244_847_773).abs() < 1e-7
+  expect (model.depth(4) - model.greatest_depth()).abs() < 1.0 and model.depth(8).abs() < 1.0
+}
