@@ -119,8 +119,6 @@ pub fn after(text: Str, label: Str) -> Reader {
   Reader(rest else panic("there's no {label} in {text}"))
 }
 
-pub fn Reader.is_done(self) -> Bool { @at == @words.size }
-
 pub fn Reader.next(edit self) -> Text {
   @at += 1
   @words[@at - 1]

@@ -1,6 +1,7 @@
 // A Session runs the view with no terminal.
 import io
 import system { FakeDisk }
+import ./model { Model }
 
 with Fs, Disk, FileInfo, FileControl = FakeDisk.new()
 
@@ -222,4 +223,73 @@ test "whatever is typed, the edge is shown, and only a joint that can be made ha
 
     expect not screen.contains("can't be cut")
   }
+}
+
+// Returns the keys that set up this joint from the start, and select this mark.
+fn keys_for(joint: Model, mark: Size) -> Text {
+  var keys = "4{joint.angle}/100\r"
+  for (digit, size) in [(1, joint.main), (2, joint.branch), (3, joint.wall)] {
+    keys += "{digit}{size / 1_000_000}.{(size % 1_000_000).zero_pad(6)}mm\r"
+  }
+
+  if not joint.fits_inside { keys += "e" }
+  if joint.is_metric { keys += "u" }
+  keys + "nn" + "N".repeat(model.counts.count(count => count < joint.count)) + right.repeat(mark)
+}
+
+// A window that has room for everything, with 72 marks and the longest numbers.
+const large = (120, 90)
+
+// Checks every number on a large screen.
+fn check_screen(screen: Str, joint: Model, selected: Size) {
+  unit = if joint.is_metric { "millimeters" } else { "inches" }
+  expect says(screen, "{joint.heading()} {unit}, {joint.count} marks")
+  joint.check_values(screen)
+
+  var reader = model.after(screen, "Mark {selected} at {joint.degrees(selected)}° Around")
+  joint.check_reading(edit reader, joint.around(selected))
+  reader.skip("Line to cut")
+  joint.check_reading(edit reader, joint.depth(selected))
+  reader.skip("Grind {joint.other_edge()} edge back")
+  joint.check_reading(edit reader, joint.grind(selected))
+  joint.check_overall_lengths(edit reader)
+
+  // The table is at the right of the curve, and the curve's height is at its left.
+  lines = screen.lines()
+  top = lines.find_where(line => says(line, "Mark Around To cut")) else panic("there's no table")
+  for mark in 0..joint.count {
+    cells = lines[top + 1 + mark].words().list()
+    [number, around, depth] = cells.last_items(3) else panic("a row is missing")
+    expect number == "{mark}"
+    joint.check_decimal(around, joint.around(mark))
+    joint.check_decimal(depth, joint.depth(mark))
+  }
+
+  axis = lines.first_where(line => line.get(0) is some('0'..='9')) else panic("there's no axis")
+  joint.check_decimal(axis.cut(' ').0, joint.greatest_depth())
+}
+
+fn check_screen_and_file(joint: Model, selected: Size) {
+  screen = screen_after(keys_for(joint, selected) + "s", large)
+  check_screen(screen, joint, selected)
+  expect says(screen, "Saved the table as saddle-1.txt.")
+  joint.check_sheet(io.read_text("saddle-1.txt"))
+}
+
+test "every number on the screen and in the file is the model's, for the joint that was typed" (
+  seed: u64,
+  mark: u8,
+) {
+  joint = model.random_joint(seed)
+  check_screen_and_file(joint, mark % joint.count)
+}
+
+test "so it is at the limits of every value" {
+  joint = Model {
+    ..each(model.odd_joints),
+    fits_inside: each(true, false),
+    is_metric: each(true, false),
+  }
+
+  check_screen_and_file(joint, joint.count / 4)
 }
