@@ -24,7 +24,7 @@
 - A typed length is kept to the nearest nanometer, and a typed angle to the nearest 0.01°. A decimal comma is refused.
 - A size is shown to four places at most, with ~ in front if that rounds it. The exact size is what's used.
 - Measurements are rounded to the nearest 0.001 in, 1/32 in or 0.1 mm, and a tie goes up. "Line to pipe end" is always rounded up, and covers the cut between the marks too.
-- There are 8, 12, 16, 24, 36, 48 or 72 marks. Changing the count selects the nearest new mark.
+- There are 8, 12, 16, 24, 36, 48 or 72 marks. Changing the count selects the nearest new mark, or the later of two that are as near.
 - "Grind" is measured along the branch, at the other edge. The wall between the two edges has to follow the main's curve, and isn't in the table.
 - The saved table also gives the distance along the branch from the reference line to where the center lines cross.
 - The curve is stretched to fit the window, so it isn't to scale. A small window leaves out the list of keys and the overall lengths, then the table, and then the curve.

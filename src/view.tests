@@ -1,5 +1,6 @@
 // A Session runs the view with no terminal.
 import io
+import random
 import system { FakeDisk }
 import ./model { Model }
 
@@ -9,6 +10,10 @@ with Fs, Disk, FileInfo, FileControl = FakeDisk.new()
 fn frame_after(keys: Str, size: (Int, Int) = (80, 24)) -> tui.Frame {
   var state = State {}, session = ui.Session.new(size)
   session.send_keys(keys)
+  render(edit session, edit state)
+}
+
+fn render(edit session: ui.Session, edit state: State) -> tui.Frame {
   session.render((edit provider) => with ui.View = edit provider { show(edit state) })
 }
 
@@ -69,6 +74,8 @@ test "a nudge out of range is explained until the next key" {
 
 const right = "\x1b[C"
 const left = "\x1b[D"
+const up = "\x1b[A"
+const down = "\x1b[B"
 
 test "the arrows step through the marks" {
   expect says(screen_after(""), "Mark 0 at 0° Around 0.000 in (0) Line to cut 0.000 in (0)")
@@ -77,7 +84,7 @@ test "the arrows step through the marks" {
     "Mark 8 at 180° Around 3.731 in (3 23/32) Line to cut 1.193 in (1 3/16)",
   )
   expect says(screen_after("u" + left), "Mark 15 at 337.5° Around 177.7 mm Line to cut 2.2 mm")
-  expect screen_after("\x1b[B\x1b[B\x1b[A") == screen_after(right)
+  expect screen_after(down + down + up) == screen_after(right)
 }
 
 test "the measurements follow the edge" {
@@ -210,8 +217,7 @@ test "whatever is typed, the edge is shown, and only a joint that can be made ha
   var state = State {}, session = ui.Session.new((20 + Int(extra_columns), 2 + extra_rows / 4))
   for choice in choices.first_items(40) {
     session.send_keys(strokes[choice % strokes.size])
-    frame = session.render((edit provider) => with ui.View = edit provider { show(edit state) })
-    screen = frame.text()
+    screen = render(edit session, edit state).text()
     expect screen.starts_with(
       if state.app.edge is :inside { " INSIDE edge" } else { " OUTSIDE edge" }
     )
@@ -292,4 +298,72 @@ test "so it is at the limits of every value" {
   }
 
   check_screen_and_file(joint, joint.count / 4)
+}
+
+// What the keys so far should have set, by README.md and NOTES.md.
+data Expected { joint: Model, is_fine: Bool = false, selected: Size = 0 }
+
+fn Expected.press(edit self, key: Str) {
+  match key {
+    "m" | "M" => @joint.main = @nudged_size(@joint.main, key, (0.125, 0.005), (5.0, 0.1))
+    "b" | "B" => @joint.branch = @nudged_size(@joint.branch, key, (0.125, 0.005), (5.0, 0.1))
+    "w" | "W" => @joint.wall = @nudged_size(@joint.wall, key, (0.01, 0.001), (0.5, 0.05))
+    "a" | "A" => @joint.angle = nudged(@joint.angle, key, if @is_fine { 50 } else { 500 }, 18_000)
+    "f" => @is_fine = not @is_fine
+    "e" => @joint.fits_inside = not @joint.fits_inside
+    "u" => @joint.is_metric = not @joint.is_metric
+    "n" | "N" => {
+      at = model.counts.find(@joint.count) else panic("it's one of them")
+      count = model.counts.get(if key == "N" { at + 1 } else { at - 1 }) else return
+      nearest = (F64(@selected * count) / F64(@joint.count)).round().to_int_clamped(0, count)
+      (@selected, @joint.count) = (nearest % count, count)
+    }
+    else => {
+      if key == right or key == down { @selected = (@selected + 1) % @joint.count }
+      if key == left or key == up { @selected = (@selected + @joint.count - 1) % @joint.count }
+    }
+  }
+}
+
+// Each pair is a coarse step and a fine one.
+fn Expected.nudged_size(self, size: Int, key: Str, inches: (F64, F64), mm: (F64, F64)) -> Int {
+  ((coarse, fine), scale) = if @joint.is_metric { (mm, 1e6) } else { (inches, 25.4e6) }
+  step = (scale * if @is_fine { fine } else { coarse }).round().to_int() else panic("it's small")
+  nudged(size, key, step, 100_000_000_000)
+}
+
+fn nudged(value: Int, key: Str, step: Int, limit: Int) -> Int {
+  moved = if key == key.upper_ascii() { value + step } else { value - step }
+  if 0 <= moved <= limit { moved } else { value }
+}
+
+// The last five have to leave the joint as it was.
+const presses: List<Text> = ["m", "M", "b", "B", "w", "W", "a", "A", "f", "e", "u", "n", "N"]
+  + [left, right, up, down, "tt", "s", "?Meu?", "2\r", "4181\r\x7f\x7f\x7f\r"]
+
+test "any keys, in a window that keeps changing size, do just what the model says" (seed: u64) {
+  var rng = random.new(seed)
+  var expected = Expected {
+    joint: if rng.below(2) == 0 { Model {} } else { model.random_joint(seed) },
+  }
+
+  var state = State {}, session = ui.Session.new(large)
+  session.send_keys(keys_for(expected.joint, 0))
+  for _ in 0..25 {
+    key = presses[rng.below(presses.size)]
+    expected.press(key)
+    session.resize((rng.below(90), rng.below(30)))
+    session.send_keys(key)
+    _ = render(edit session, edit state)
+  }
+
+  session.resize(large)
+  screen = render(edit session, edit state).text()
+  Model { main, branch, wall, angle, .. } = expected.joint
+  if branch <= main and 0 < 2 * wall < branch and 0 < angle < 18_000 {
+    check_screen(screen, expected.joint, expected.selected)
+  } else {
+    expected.joint.check_values(screen)
+    expect says(screen, "can't be cut") and not screen.contains("Around")
+  }
 }
