@@ -27,4 +27,4 @@
 - There are 8, 12, 16, 24, 36, 48 or 72 marks. Changing the count selects the nearest new mark, or the later of two that are as near.
 - "Grind" is measured along the branch, at the other edge. The wall between the two edges has to follow the main's curve, and isn't in the table.
 - The saved table also gives the distance along the branch from the reference line to where the center lines cross.
-- The curve is stretched to fit the window, so it isn't to scale. A small window leaves out the list of keys and the overall lengths, then the table, and then the curve.
+- The curve is stretched to fit the window, so it isn't to scale. A small window leaves out the list of keys and the overall lengths, then the table, and then the curve. After those it leaves out the selected mark's measurements, last first, and never shows part of one.

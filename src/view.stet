@@ -1,6 +1,6 @@
 // What the screen shows, and what each key does.
 import extra/term_ui as ui
-import extra/tui { Run, Style, row_width }
+import extra/tui { Run, Style, display_width, row_width }
 import ./app { Action, App }
 import ./chart { selected_style }
 import ./entry
@@ -56,7 +56,7 @@ pub fn show(edit state: State) {
     is_roomy = columns >= roomy_columns and rows >= roomy_rows
     banner(state.app, columns)
     values(state.app, columns)
-    ui.column(height: :fill, () => body(state, columns, is_roomy))
+    ui.with_size((_, rows_left) => body(state, columns, rows_left, is_roomy))
     if state.notice is some(notice) { ui.styled_text([notice]) }
     if state.prompt is not none { return prompt_line(edit state) }
     key_help(columns, if is_roomy { all_keys(state.app) } else { [("?", "help"), ("q", "quit")] })
@@ -126,20 +126,37 @@ fn State.explain_range(edit self, field: Field) {
 
 fn State.complain(edit self, message: Str) { @notice = Run { text: message, style: failure_style } }
 
-// Draws the items side by side, and starts a new row rather than split one.
-fn flow(columns: Size, items: [List<Run>]) {
+// Puts the items side by side, and starts a new line rather than split one.
+fn pack(columns: Size, items: [List<Run>]) -> List<List<Run>> {
   gap = Run { text: "  " }
-  var row = List<Run>()
+  var lines = List<List<Run>>(), row = List<Run>()
   for item in items {
     if not row.is_empty() and row_width(row) + gap.text.size + row_width(item) > columns {
-      ui.styled_text(replace(edit row, []))
+      lines.push(replace(edit row, []))
     }
 
     if not row.is_empty() { row.push(gap) }
     row.extend(item)
   }
 
-  ui.styled_text(row)
+  lines.push(row)
+  lines
+}
+
+fn flow(columns: Size, items: [List<Run>]) {
+  for line in pack(columns, items) { ui.styled_text(line) }
+}
+
+// Draws the lines, up to the first that doesn't fit whole. A measurement that was cut short would
+// read as another one, as "1 13/32" would as "1".
+fn whole_lines(lines: [List<Run>], columns: Size, rows: Size) {
+  var rows_used = 0
+  for line in lines {
+    rows_used += tui.wrap(line, columns).size
+    splits_a_word = line.any(run => run.text.words().any(word => display_width(word) > columns))
+    if rows_used > rows or splits_a_word { return }
+    ui.styled_text(line)
+  }
 }
 
 // The edge comes first, so that it's still there in the smallest window.
@@ -166,7 +183,7 @@ fn values(app: App, columns: Size) {
   }))
 }
 
-fn body(state: State, columns: Size, is_roomy: Bool) {
+fn body(state: State, columns: Size, rows: Size, is_roomy: Bool) {
   app = state.app
   cut = app.cut() catch problem { return refusal(problem.explanation(app.unit)) }
   measured = marks.measure(cut, app.mark_count)
@@ -178,12 +195,15 @@ fn body(state: State, columns: Size, is_roomy: Bool) {
     }
   })
 
-  readout(app, measured[app.selected], columns)
-  if not is_roomy { return }
-  flow(columns, [
-    labeled("Circumference", app.unit.reading(cut.circumference())),
-    labeled("Line to pipe end", app.unit.at_least(cut.greatest_depth())),
-  ])
+  var below = readout(app, measured[app.selected], columns)
+  if is_roomy {
+    below += pack(columns, [
+      labeled("Circumference", app.unit.reading(cut.circumference())),
+      labeled("Line to pipe end", app.unit.at_least(cut.greatest_depth())),
+    ])
+  }
+
+  whole_lines(below, columns, rows)
 }
 
 // `lines` starts with the headings. The rest scroll to keep the selected mark near the middle.
@@ -206,16 +226,15 @@ fn labeled(label: Str, value: Str, style: Style = value_style) -> List<Run> {
   [Run { text: "{label} " }, Run { text: value, style }]
 }
 
-fn readout(app: App, mark: Mark, columns: Size) {
+fn readout(app: App, mark: Mark, columns: Size) -> List<List<Run>> {
   other_edge = app.edge.other().name
-  flow(columns, [
+  var lines = pack(columns, [
     labeled("Mark", "{mark.number} at {degrees(mark.angle)}°", selected_style),
     labeled("Around", app.unit.reading(mark.around), selected_style),
     labeled("Line to cut", app.unit.reading(mark.depth), selected_style),
   ])
-  ui.styled_text(
-    labeled("Grind {other_edge} edge back", app.unit.reading(mark.bevel), selected_style)
-  )
+  lines.push(labeled("Grind {other_edge} edge back", app.unit.reading(mark.bevel), selected_style))
+  lines
 }
 
 fn refusal(explanation: Str) {

@@ -367,3 +367,30 @@ test "any keys, in a window that keeps changing size, do just what the model say
     expect says(screen, "can't be cut") and not screen.contains("Around")
   }
 }
+
+// Checks that if any of a measurement is on the screen, then all of it is, with no number split.
+fn check_whole(screen: Str, label: Str, reading: Str) {
+  squeezed = screen.words().list().join("").replace("MarkAroundTocut", "")
+  if squeezed.contains(label.replace(" ", "")) {
+    expect says(screen.replace("…", " "), "{label} {reading}")
+  }
+}
+
+test "in every small window, a measurement is shown whole or not at all" {
+  (keys, around, depth, grind) = each(
+    (right.repeat(3), "1.399 in (1 13/32)", "0.614 in (5/8)", "0.000 in (0)"),
+    ("u" + right, "11.8 mm", "2.2 mm", "1.8 mm"),
+  )
+  var state = State {}, session = ui.Session.new(large)
+  session.send_keys(keys + each("", "1", "1x\r"))
+  columns = each(1..=72)
+
+  // A narrow window needs more rows before it has room for any.
+  for rows in 1..=12 + 240 / (columns + 3) {
+    session.resize((columns, rows))
+    screen = render(edit session, edit state).text()
+    check_whole(screen, "Around", around)
+    check_whole(screen, "Line to cut", depth)
+    check_whole(screen, "Grind", "outside edge back {grind}")
+  }
+}
