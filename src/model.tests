@@ -175,7 +175,6 @@ pub fn Model.check_reading(self, edit reader: Reader, exact: F64) {
 
 // Checks the circumference, and that the pipe's end leaves room for the whole cut and no more.
 pub fn Model.check_overall_lengths(self, edit reader: Reader) {
-  reader.skip("Circumference")
   @check_reading(edit reader, @circumference())
   reader.skip("Line to pipe end at least")
   expect -slack <= @read(reader.next()) - @greatest_depth() < @step() + slack
@@ -206,7 +205,7 @@ pub fn Model.check_sheet(self, sheet: Str) {
   expect sheet.contains(if @is_metric { "are in millimeters" } else { "are in inches" })
   @check_values(sheet)
 
-  var reader = after(sheet, "°")
+  var reader = after(sheet, "° Circumference")
   @check_overall_lengths(edit reader)
   reader.skip("Line to center")
   @check_reading(edit reader, @line_to_center())

@@ -246,6 +246,16 @@ fn keys_for(joint: Model, mark: Size) -> Text {
 // A window that has room for everything, with 72 marks and the longest numbers.
 const large = (120, 90)
 
+// Checks the row of the table that this line ends with, and returns its mark.
+fn check_row(line: Str, joint: Model) -> Int {
+  cells = line.words().list()
+  [number, around, depth] = cells.last_items(3) else panic("a row is missing")
+  mark = number.to_int() else panic("a row has no mark")
+  joint.check_decimal(around, joint.around(mark))
+  joint.check_decimal(depth, joint.depth(mark))
+  mark
+}
+
 // Checks every number on a large screen.
 fn check_screen(screen: Str, joint: Model, selected: Size) {
   unit = if joint.is_metric { "millimeters" } else { "inches" }
@@ -258,18 +268,13 @@ fn check_screen(screen: Str, joint: Model, selected: Size) {
   joint.check_reading(edit reader, joint.depth(selected))
   reader.skip("Grind {joint.other_edge()} edge back")
   joint.check_reading(edit reader, joint.grind(selected))
+  reader.skip("Circumference")
   joint.check_overall_lengths(edit reader)
 
   // The table is at the right of the curve, and the curve's height is at its left.
   lines = screen.lines()
   top = lines.find_where(line => says(line, "Mark Around To cut")) else panic("there's no table")
-  for mark in 0..joint.count {
-    cells = lines[top + 1 + mark].words().list()
-    [number, around, depth] = cells.last_items(3) else panic("a row is missing")
-    expect number == "{mark}"
-    joint.check_decimal(around, joint.around(mark))
-    joint.check_decimal(depth, joint.depth(mark))
-  }
+  for mark in 0..joint.count { expect check_row(lines[top + 1 + mark], joint) == mark }
 
   axis = lines.first_where(line => line.get(0) is some('0'..='9')) else panic("there's no axis")
   joint.check_decimal(axis.cut(' ').0, joint.greatest_depth())
@@ -393,4 +398,35 @@ test "in every small window, a measurement is shown whole or not at all" {
     check_whole(screen, "Line to cut", depth)
     check_whole(screen, "Grind", "outside edge back {grind}")
   }
+}
+
+test "whatever a window shows of the table and the overall lengths is the model's" (seed: u64) {
+  var rng = random.new(seed)
+  joint = model.random_joint(seed)
+  selected = rng.below(joint.count)
+  (columns, rows) = (40 + rng.below(60), 8 + rng.below(25))
+  screen = screen_after(keys_for(joint, selected), (columns, rows))
+
+  expect screen.contains("Circumference") == (columns >= 60 and rows >= 18)
+  if screen.contains("Circumference") {
+    var reader = model.after(screen, "Circumference")
+    joint.check_overall_lengths(edit reader)
+  }
+
+  // The table's rows run on from its heading to the selected mark's line, or to the last mark.
+  lines = screen.lines()
+  top = lines.find_where(line => says(line, "Mark Around To cut")) else return
+  var shown = List<Int>()
+  for line in lines[top + 1..] {
+    if line.starts_with("Mark {selected} at") or shown.has(joint.count - 1) { break }
+    shown.push(check_row(line, joint))
+  }
+
+  expect shown.has(selected)
+}
+
+test "the edge is named in any window that's wide enough for the word" {
+  (keys, edge) = each(("", " INSIDE"), ("e", " OUTSIDE"))
+  screen = screen_after(keys + each("", "?", "1", "25\r"), (each(9..=20), each(1, 2, 5, 30)))
+  expect screen.starts_with(edge)
 }
