@@ -14,6 +14,9 @@ data Options is cli.Cli {}
 // No file is ever replaced or removed.
 claim never uses files except [files.read, io.save_new]
 
+// A file is only written by the one function that checks the joint, and reports how the save went.
+claim never uses io.save_new except [State.save]
+
 // How long the program has to finish after a signal such as SIGTERM.
 const time_to_stop = 5s
 

@@ -3,6 +3,7 @@ import io
 
 // Saves `text` as saddle-1.txt, or under the next number that's free, and returns that name.
 pub fn save(text: Str) -> Text {
+  claim before io.save_new(_, contents, _) { contents == text }
   claim if succeeds { io.save_new returned _ }
 
   var number = 1

@@ -6,6 +6,7 @@ import ./chart { selected_style }
 import ./entry
 import ./field { Field }
 import ./help { key_style }
+import ./joint
 import ./marks { Mark }
 import ./saving
 import ./sheet
@@ -114,6 +115,24 @@ fn State.submit(edit self, prompt: Prompt) {
 }
 
 fn State.save(edit self) {
+  // What's saved is the sheet for the joint that's set, and it's saved whenever there is one.
+  claim before saving.save(text) {
+    (old @app).cut() returns cut
+      and text == sheet.bench_sheet(cut, old @app.mark_count, old @app.unit)
+  }
+
+  claim if joint.can_be_made(@app.dimensions) { saving.save called }
+
+  // The notice says what happened, and the joint stays as it was.
+  claim @notice is some(notice)
+    and if saving.save returned _ {
+      any saving.save(_) returned name { notice.text == "Saved the table as {name}." }
+    } else {
+      notice.text.starts_with("Not saved: ")
+    }
+
+  claim identical(@app, old @app)
+
   cut = @app.cut() catch _ { return @complain("Not saved: this joint can't be cut.") }
   text = sheet.bench_sheet(cut, @app.mark_count, @app.unit)
   name = saving.save(text) catch e { return @complain("Not saved: {e.unquoted()}") }
