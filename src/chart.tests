@@ -1,4 +1,6 @@
+import random
 import ./joint { Dimensions, Joint }
+import ./model { Model }
 import ./units { degree, inch }
 
 fn picture(angle: Int, selected: Size, size: (Int, Int)) -> Text {
@@ -40,4 +42,45 @@ test "the selected mark is in the middle, on the curve" {
 
 test "a frame that's too small is left blank" {
   expect picture(45, 0, each((0, 0), (13, 20), (80, 2))).is_blank()
+}
+
+test "the curve and the marks' numbers are where the model puts them" (seed: u64) {
+  var rng = random.new(seed)
+  expected = model.random_joint(seed)
+  Model { main, branch, wall, angle, count, .. } = expected
+  joint = Joint(Dimensions { main, branch, wall, angle })
+  cut = Cut { joint, edge: if expected.fits_inside { :inside } else { :outside } }
+  selected = rng.below(count)
+  var frame = Frame.new((24 + rng.below(100), 30))
+  draw(edit frame, cut, marks.measure(cut, count), selected, :millimeters)
+  lines = frame.text().lines().map(line => line.char_list())
+
+  // The reference line gives the curve's width, and the number on the axis gives its scale.
+  left = lines[28].find_where(char => char is '─' | '┴') else panic("there's no line")
+  width = frame.columns - left
+  axis_row = lines.find_where(line => line.first() is some('0'..='9')) else panic("there's no axis")
+  (peak, greatest) = (F64(27 - axis_row), expected.greatest_depth())
+  expect peak >= 20.0 or greatest < 10.0
+
+  for column in 0..width {
+    turn = F64(selected) / F64(count) + F64(column - width / 2) / F64(width)
+    depths = [-0.5, 0.0, 0.5].map(side => expected.depth_at(turn + side / F64(width)))
+
+    // The program's depths are rounded to a nanometer.
+    lowest = (min(min(depths[0], depths[1]), depths[2]) - 1.0) / (greatest + 1.0) * peak
+    highest = (max(max(depths[0], depths[1]), depths[2]) + 1.0) / max(greatest - 1.0, 0.0)
+    for row in 0..28 {
+      if lines[row].get(left + column) is some(char) and (is_braille(char) or char == '●') {
+        expect lowest.floor() <= F64(27 - row) <= highest * (peak + 1.0)
+      }
+    }
+
+    // A number starts in its mark's column.
+    numbers = lines[29]
+    if numbers.get(left + column) is some('0'..='9') and numbers[left + column - 1] == ' ' {
+      digits = numbers[left + column..].map(char => "{char}").join("").cut(' ').0
+      away = F64(digits.to_int() else panic("it isn't a number")) / F64(count) - turn
+      expect (away - away.round()).abs() * F64(width) <= 0.500_001
+    }
+  }
 }

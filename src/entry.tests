@@ -31,3 +31,38 @@ test "every size can be typed exactly" (size: PipeSize) {
 test "no text reads as a negative value" (text: Text, field: Field, unit: Unit) {
   expect (read(text, field, unit) catch _ { 0 }) >= 0
 }
+
+// Checks that `text` reads as the nearest whole number to `above / below` of this field's unit.
+fn check_nearest(text: Str, above: Int, below: Int, field: Field, unit: Unit) {
+  scale = if field is :angle { 100 } else if unit is :inches { 25_400_000 } else { 1_000_000 }
+  expect 2 * (read(text, field, unit) * below - above * scale).abs() <= below
+}
+
+type Whole = Int where 0 <= it <= 100_000
+type Digits = Int where 0 <= it < 100_000
+
+test "a decimal or a fraction is kept to the nearest nanometer or 0.01°" (
+  whole: Whole,
+  digits: Digits,
+  above: u8,
+  below: u8,
+  field: Field,
+  unit: Unit,
+) {
+  check_nearest("{whole}.{digits.zero_pad(5)}", whole * 100_000 + digits, 100_000, field, unit)
+
+  divisor = Int(below) + 1
+  check_nearest("{above}/{divisor}", above, divisor, field, unit)
+  check_nearest(
+    "{whole}{each(" ", "-")}{above}/{divisor}",
+    whole * divisor + above,
+    divisor,
+    field,
+    unit,
+  )
+}
+
+test "a unit that's typed wins over the one that's shown" {
+  (text, length) = each(("2mm", 2_000_000), ("2in", 50_800_000), (`2"`, 50_800_000))
+  expect read(text, each(Field.main, :branch, :wall), each(Unit.all)) == length
+}

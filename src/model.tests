@@ -81,7 +81,7 @@ pub fn Model.grind(self, mark: Int) -> F64 {
 }
 
 fn Model.turn(self, mark: Int) -> F64 { F64(mark) / F64(@count) }
-fn Model.depth_at(self, turn: F64) -> F64 { @line_to_center() - @contact(@fits_inside, turn) }
+pub fn Model.depth_at(self, turn: F64) -> F64 { @line_to_center() - @contact(@fits_inside, turn) }
 
 // Searches half of the cut for its longest point, again and again around the best so far.
 pub fn Model.greatest_depth(self) -> F64 {
