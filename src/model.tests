@@ -202,7 +202,10 @@ pub fn Model.degrees(self, mark: Int) -> Text { "{360.0 * F64(mark) / F64(@count
 pub fn Model.check_sheet(self, sheet: Str) {
   expect sheet.starts_with("Pipe saddle template: {@heading()}\n")
   expect sheet.contains("grind the {@other_edge()} edge back")
-  expect sheet.contains(if @is_metric { "are in millimeters" } else { "are in inches" })
+  expect sheet.contains("so that the {if @fits_inside { "inside" } else { "outside" }} edge meets")
+  expect sheet.contains(
+    if @is_metric { "millimeters, to the nearest 0.1.\n" } else { "inches, to the nearest 0.001," }
+  )
   @check_values(sheet)
 
   var reader = after(sheet, "° Circumference")

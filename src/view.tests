@@ -123,6 +123,11 @@ test "a digit asks for an exact value" {
   expect says(screen_after("260.3mm\ru"), "Branch OD 60.3 mm")
 }
 
+test "a prompt names the unit that a bare number is taken in" {
+  expect says(screen_after("u3"), "Wall (mm):")
+  expect says(screen_after(each("4", "u4")), "Angle (degrees):")
+}
+
 test "a prompt that's canceled or left empty changes nothing" {
   expect screen_after(each("1\r", "19\x1b", "1uqM\x1b")) == screen_after("")
 }
@@ -155,6 +160,33 @@ test "? shows the keys and how to mark the pipe" {
   expect says(screen_after("uf?"), "Wall smaller or larger, by 0.05 mm")
   expect says(screen_after("e?"), "so that the outside edge meets the main")
   expect screen_after(each("??", "?M\x1b")) == screen_after("")
+}
+
+test "the help gives each value's own step" {
+  (keys, diameter, wall, angle) = each(
+    ("?", "0.125 in", "0.01 in", "5°"),
+    ("f?", "0.005 in", "0.001 in", "0.5°"),
+    ("u?", "5 mm", "0.5 mm", "5°"),
+    ("uf?", "0.1 mm", "0.05 mm", "0.5°"),
+  )
+  screen = screen_after(keys)
+  expect says(screen, "m M Main OD smaller or larger, by {diameter}")
+  expect says(screen, "b B Branch OD smaller or larger, by {diameter}")
+  expect says(screen, "w W Wall smaller or larger, by {wall}")
+  expect says(screen, "a A Angle smaller or larger, by {angle}")
+}
+
+test "q quits from the help too, but not from a prompt" {
+  (keys, quits) = each(("q", true), ("?q", true), ("1q", false))
+  var state = State {}, session = ui.Session.new((80, 24))
+  session.send_keys(keys)
+  _ = render(edit session, edit state)
+  expect session.has_quit() == quits
+}
+
+test "a narrow window gives up the table before the curve" {
+  screen = screen_after("", (each(20..=50), 24))
+  expect screen.contains("●") and not screen.contains("To cut")
 }
 
 test "the measurements are the same in any window that has room for them" {
@@ -306,7 +338,7 @@ test "so it is at the limits of every value" {
 }
 
 // What the keys so far should have set, by README.md and NOTES.md.
-data Expected { joint: Model, is_fine: Bool = false, selected: Size = 0 }
+data Expected { joint: Model, is_fine: Bool = false, shows_table: Bool = true, selected: Size = 0 }
 
 fn Expected.press(edit self, key: Str) {
   match key {
@@ -315,6 +347,7 @@ fn Expected.press(edit self, key: Str) {
     "w" | "W" => @joint.wall = @nudged_size(@joint.wall, key, (0.01, 0.001), (0.5, 0.05))
     "a" | "A" => @joint.angle = nudged(@joint.angle, key, if @is_fine { 50 } else { 500 }, 18_000)
     "f" => @is_fine = not @is_fine
+    "t" => @shows_table = not @shows_table
     "e" => @joint.fits_inside = not @joint.fits_inside
     "u" => @joint.is_metric = not @joint.is_metric
     "n" | "N" => {
@@ -342,9 +375,9 @@ fn nudged(value: Int, key: Str, step: Int, limit: Int) -> Int {
   if 0 <= moved <= limit { moved } else { value }
 }
 
-// The last five have to leave the joint as it was.
+// The last four have to change nothing.
 const presses: List<Text> = ["m", "M", "b", "B", "w", "W", "a", "A", "f", "e", "u", "n", "N"]
-  + [left, right, up, down, "tt", "s", "?Meu?", "2\r", "4181\r\x7f\x7f\x7f\r"]
+  + [left, right, up, down, "t", "s", "?Meu?", "2\r", "4181\r\x7f\x7f\x7f\r"]
 
 test "any keys, in a window that keeps changing size, do just what the model says" (seed: u64) {
   var rng = random.new(seed)
@@ -363,7 +396,10 @@ test "any keys, in a window that keeps changing size, do just what the model say
   }
 
   session.resize(large)
+  if not expected.shows_table { session.send_keys("t") }
   screen = render(edit session, edit state).text()
+  expect says(screen, if expected.is_fine { "f coarse steps" } else { "f fine steps" })
+
   Model { main, branch, wall, angle, .. } = expected.joint
   if branch <= main and 0 < 2 * wall < branch and 0 < angle < 18_000 {
     check_screen(screen, expected.joint, expected.selected)
