@@ -141,7 +141,7 @@ pub fn fraction(length: Length) -> Text {
   if rest == 0 { return "{whole}" }
 
   common = rest.gcd(32)
-  prove (rest / common, 32 / common) == lowest_terms(rest) by { cases rest }
+  prove (rest / common, 32 / common) == lowest_terms(rest)
   part = "{rest / common}/{32 / common}"
   if whole == 0 { part } else { "{whole} {part}" }
 }
