@@ -6,6 +6,7 @@ import io
 import screen_io { ScreenIo }
 import terminal
 import extra/term_ui as ui
+import ./saving
 import ./view { State }
 
 // Shows where to cut a branch pipe so that it sits on a main pipe. The keys are on the screen.
@@ -14,8 +15,9 @@ data Options is cli.Cli {}
 // No file is ever replaced or removed.
 claim never uses files except [files.read, io.save_new]
 
-// A file is only written by the one function that checks the joint, and reports how the save went.
-claim never uses io.save_new except [State.save]
+// A file is only written through the one function that checks the joint and reports the outcome.
+claim never uses io.save_new except [saving.save]
+claim never uses saving.save except [State.save]
 
 // How long the program has to finish after a signal such as SIGTERM.
 const time_to_stop = 5s
