@@ -201,6 +201,26 @@ test "a small window still has the curve, the reason for a refusal and the promp
   expect says(screen_after("1x\r", (40, 10)), "2 3/8. Main OD (in): x")
 }
 
+test "a small window gives the whole reason for a refusal" {
+  screen = screen_after("u2126.8\r", each((80, 4), (40, 6), (40, 8), (20, 10)))
+  expect says(screen, "The branch is wider than the main by 12.5 mm, so its sides would hang past")
+  expect says(screen, "Make the branch smaller or the main larger.")
+}
+
+test "a small window says that a save failed" {
+  Fs.free_bytes = 0
+  expect says(screen_after("s", each((30, 6), (40, 4))), "Not saved:")
+}
+
+test "a small window shows what's being typed" {
+  expect says(screen_after("260.3mm", each((30, 6), (16, 24))), "Branch OD (in): 60.3mm")
+}
+
+test "a small window doesn't cut a digit off a value" {
+  screen = screen_after("", (19, 5))
+  expect screen.contains("2.37") == screen.contains("2.375")
+}
+
 test "the same table is saved from a window of any size" (columns: u8, rows: u8) {
   _ = screen_after("Maes")
   _ = screen_after("Maes", (columns, rows))
