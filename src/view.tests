@@ -429,10 +429,11 @@ test "any keys, in a window that keeps changing size, do just what the model say
   }
 }
 
+fn squeezed(text: Str) -> Text { text.words().list().join("") }
+
 // Checks that if any of a measurement is on the screen, then all of it is, with no number split.
 fn check_whole(screen: Str, label: Str, reading: Str) {
-  squeezed = screen.words().list().join("").replace("MarkAroundTocut", "")
-  if squeezed.contains(label.replace(" ", "")) {
+  if squeezed(screen).replace("MarkAroundTocut", "").contains(squeezed(label)) {
     expect says(screen.replace("…", " "), "{label} {reading}")
   }
 }
@@ -485,4 +486,53 @@ test "the edge is named in any window that's wide enough for the word" {
   (keys, edge) = each(("", " INSIDE"), ("e", " OUTSIDE"))
   screen = screen_after(keys + each("", "?", "1", "25\r"), (each(9..=20), each(1, 2, 5, 30)))
   expect screen.starts_with(edge)
+}
+
+// What the user most needs to be told, in order. A prompt's label and its input may be on two rows.
+fn messages(state: State) -> List<Text> {
+  var texts: List<Text> = [" {state.app.edge.heading()} "]
+  if state.prompt is some(Prompt { field, text }) {
+    unit = if field is :angle { "degrees" } else { state.app.unit.symbol }
+    texts.push("{field.label} ({unit}):\n{text}")
+  }
+
+  if state.notice is some(notice) { texts.push(notice.text) }
+  _ = state.app.cut() catch problem { return texts + [problem.explanation(state.app.unit)] }
+  texts
+}
+
+// Returns the keys for any joint, made or refused, and then for any kind of notice or prompt.
+fn random_situation(edit rng: random.Rng, joint: Model) -> Text {
+  faults: List<Text> = ["", "", "10\r", "20\r", "11mm\r2126.8mm\r", "30\r", "3100000mm\r", "40\r"]
+  endings: List<Text> = ["", "s", "4180\rA", "2", "260.3mm", "422.5", "1x\r", "4181\r"]
+  keys_for(joint, 0) + faults[rng.below(faults.size)] + endings[rng.below(endings.size)]
+}
+
+test "no message gives way to a less important line, and a value is whole or left out" (
+  seed: u64,
+  is_disk_full: Bool,
+) {
+  if is_disk_full { Fs.free_bytes = 0 }
+  var rng = random.new(seed), state = State {}, session = ui.Session.new(large)
+  session.send_keys(random_situation(edit rng, model.random_joint(seed)))
+  _ = render(edit session, edit state)
+
+  columns = 9 + rng.below(if rng.below(2) == 0 { 20 } else { 80 })
+  for rows in 1..=8 + 300 / columns {
+    session.resize((columns, rows))
+    screen = render(edit session, edit state).text()
+    has_lesser_lines = ["m/M", "Mark ", "quit"].any(word => screen.contains(word))
+    var rows_needed = 0
+    for message in messages(state) {
+      rows_needed += tui.wrap([Run { text: message }], columns).size
+      if rows_needed <= rows or has_lesser_lines {
+        expect squeezed(screen).contains(squeezed(message))
+      }
+    }
+
+    for (keys, field) in [("m/M", Field.main), ("b/B", :branch), ("w/W", :wall), ("a/A", :angle)] {
+      value = field.write(field.value(state.app.dimensions), state.app.unit)
+      check_whole(screen, keys, "{field.label} {value}")
+    }
+  }
 }
