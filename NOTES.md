@@ -28,3 +28,4 @@
 - "Grind" is measured along the branch, at the other edge. The wall between the two edges has to follow the main's curve, and isn't in the table.
 - The saved table also gives the distance along the branch from the reference line to where the center lines cross.
 - The curve is stretched to fit the window, so it isn't to scale. A small window leaves out the list of keys and the overall lengths, then the table, and then the curve. After those it leaves out the selected mark's measurements, last first, and never shows part of one.
+- The edge, a prompt, a notice such as "Not saved" and a refusal's reason get their rows first, in that order. One is cut short only if the window can't hold it with those before it. The values that are set come next, each whole or not at all.

@@ -1,16 +1,17 @@
 // What the screen shows, and what each key does.
 import extra/term_ui as ui
-import extra/tui { Run, Style, display_width, row_width }
+import extra/tui { Run, Style, display_width }
 import ./app { Action, App }
 import ./chart { selected_style }
 import ./entry
 import ./field { Field }
 import ./help { key_style }
 import ./joint
+import ./layout { Line, Room, pack }
 import ./marks { Mark }
 import ./saving
 import ./sheet
-import ./units { degrees }
+import ./units { Unit, degrees }
 
 const value_style = Style { bold: true }
 const success_style = Style { color: :green, bold: true }
@@ -22,6 +23,9 @@ const min_chart_columns = 32
 // A window that's smaller than this leaves out the less useful lines, to make room for the curve.
 const roomy_columns = 60
 const roomy_rows = 18
+
+// A prompt's input goes below its label if it would be narrower than this beside it.
+const min_input_columns = 12
 
 // A value that's being typed.
 pub data Prompt { field: Field, text: Text = "" }
@@ -53,15 +57,32 @@ pub fn show(edit state: State) {
   if state.shows_help { return help_screen(edit state) }
   if state.prompt is none { handle_keys(edit state) }
 
-  ui.with_size((columns, rows) => {
-    is_roomy = columns >= roomy_columns and rows >= roomy_rows
-    banner(state.app, columns)
-    values(state.app, columns)
-    ui.with_size((_, rows_left) => body(state, columns, rows_left, is_roomy))
-    if state.notice is some(notice) { ui.styled_text([notice]) }
-    if state.prompt is not none { return prompt_line(edit state) }
-    key_help(columns, if is_roomy { all_keys(state.app) } else { [("?", "help"), ("q", "quit")] })
-  })
+  ui.with_size((columns, rows) => joint_screen(edit state, columns, rows))
+}
+
+fn joint_screen(edit state: State, columns: Size, rows: Size) {
+  app = state.app
+  is_roomy = columns >= roomy_columns and rows >= roomy_rows
+  heading = banner(app, columns)
+  keys = if is_roomy { all_keys(app) } else { [("?", "help"), ("q", "quit")] }
+
+  // The rows are given out in order of need. The body also gets any that are left.
+  var room = Room { columns, rows }
+  _ = room.reserve(room.height_of(heading[0]))
+  prompt_rows = room.reserve(state.prompt.map(prompt => prompt.height(app.unit, room)) else 0)
+  notice_rows = room.reserve(state.notice.map(notice => room.height_of([notice])) else 0)
+  _ = room.reserve(least_body_height(app, room))
+  above = [heading[0]] + room.fit_whole(heading[1..]) + room.fit_whole(values(app, columns))
+  below = room.fit_whole(key_help(columns, keys))
+
+  draw(above)
+  ui.with_size((_, rows_left) => body(state, columns, rows_left, is_roomy))
+  if state.notice is some(notice) {
+    ui.column(height: :fixed(notice_rows), () => ui.styled_text([notice]))
+  }
+
+  if state.prompt is none { return draw(below) }
+  ui.column(height: :fixed(prompt_rows), () => prompt_line(edit state, columns))
 }
 
 fn help_screen(edit state: State) {
@@ -69,9 +90,9 @@ fn help_screen(edit state: State) {
   if ui.is_pressed(:char('q')) { ui.quit() }
 
   ui.with_size((columns, _) => {
-    banner(state.app, columns)
+    draw(banner(state.app, columns))
     help.page(state.app)
-    key_help(columns, [("Esc", "back"), ("↑↓", "scroll")])
+    draw(key_help(columns, [("Esc", "back"), ("↑↓", "scroll")]))
   })
 }
 
@@ -145,41 +166,12 @@ fn State.explain_range(edit self, field: Field) {
 
 fn State.complain(edit self, message: Str) { @notice = Run { text: message, style: failure_style } }
 
-// Puts the items side by side, and starts a new line rather than split one.
-fn pack(columns: Size, items: [List<Run>]) -> List<List<Run>> {
-  gap = Run { text: "  " }
-  var lines = List<List<Run>>(), row = List<Run>()
-  for item in items {
-    if not row.is_empty() and row_width(row) + gap.text.size + row_width(item) > columns {
-      lines.push(replace(edit row, []))
-    }
-
-    if not row.is_empty() { row.push(gap) }
-    row.extend(item)
-  }
-
-  lines.push(row)
-  lines
-}
-
-fn flow(columns: Size, items: [List<Run>]) {
-  for line in pack(columns, items) { ui.styled_text(line) }
-}
-
-// Draws the lines, up to the first that doesn't fit whole. A measurement that was cut short would
-// read as another one, as "1 13/32" would as "1".
-fn whole_lines(lines: [List<Run>], columns: Size, rows: Size) {
-  var rows_used = 0
-  for line in lines {
-    rows_used += tui.wrap(line, columns).size
-    splits_a_word = line.any(run => run.text.words().any(word => display_width(word) > columns))
-    if rows_used > rows or splits_a_word { return }
-    ui.styled_text(line)
-  }
+fn draw(lines: [Line]) {
+  for line in lines { ui.styled_text(line) }
 }
 
 // The edge comes first, so that it's still there in the smallest window.
-fn banner(app: App, columns: Size) {
+fn banner(app: App, columns: Size) -> List<Line> {
   style = Style {
     color: if app.edge is :inside { :green } else { :magenta },
     bold: true,
@@ -187,13 +179,13 @@ fn banner(app: App, columns: Size) {
   }
 
   edge = Run { text: " {app.edge.heading()} ", style }
-  flow(columns, [[edge], [Run { text: "{app.unit.name}, {app.mark_count} marks" }]])
+  pack(columns, [[edge], [Run { text: "{app.unit.name}, {app.mark_count} marks" }]])
 }
 
-fn values(app: App, columns: Size) {
-  flow(columns, Field.all.map(field => {
+fn values(app: App, columns: Size) -> List<Line> {
+  pack(columns, Field.all.map(field => {
     (smaller, larger, _) = keys_of(field)
-    item: List<Run> = [
+    item: Line = [
       Run { text: "{smaller}/{larger} ", style: key_style },
       Run { text: "{field.label} " },
       Run { text: field.write(field.value(app.dimensions), app.unit), style: value_style },
@@ -202,9 +194,19 @@ fn values(app: App, columns: Size) {
   }))
 }
 
+// The body can give up all its rows, unless it has a refusal to explain.
+fn least_body_height(app: App, room: Room) -> Size {
+  _ = app.cut() catch problem {
+    return room.height_of([Run { text: problem.explanation(app.unit) }])
+  }
+
+  0
+}
+
 fn body(state: State, columns: Size, rows: Size, is_roomy: Bool) {
   app = state.app
-  cut = app.cut() catch problem { return refusal(problem.explanation(app.unit)) }
+  var room = Room { columns, rows }
+  cut = app.cut() catch problem { return refusal(problem.explanation(app.unit), room) }
   measured = marks.measure(cut, app.mark_count)
   ui.row(height: :fill, gap: 2, () => {
     ui.canvas((edit frame) => chart.draw(edit frame, cut, measured, app.selected, app.unit))
@@ -222,7 +224,7 @@ fn body(state: State, columns: Size, rows: Size, is_roomy: Bool) {
     ])
   }
 
-  whole_lines(below, columns, rows)
+  draw(room.fit_whole(below))
 }
 
 // `lines` starts with the headings. The rest scroll to keep the selected mark near the middle.
@@ -241,11 +243,11 @@ fn mark_table(lines: [Text], selected: Size) {
   })
 }
 
-fn labeled(label: Str, value: Str, style: Style = value_style) -> List<Run> {
+fn labeled(label: Str, value: Str, style: Style = value_style) -> Line {
   [Run { text: "{label} " }, Run { text: value, style }]
 }
 
-fn readout(app: App, mark: Mark, columns: Size) -> List<List<Run>> {
+fn readout(app: App, mark: Mark, columns: Size) -> List<Line> {
   other_edge = app.edge.other().name
   var lines = pack(columns, [
     labeled("Mark", "{mark.number} at {degrees(mark.angle)}°", selected_style),
@@ -256,25 +258,48 @@ fn readout(app: App, mark: Mark, columns: Size) -> List<List<Run>> {
   lines
 }
 
-fn refusal(explanation: Str) {
+// The headline gives way to the reason.
+fn refusal(explanation: Str, room: Room) {
+  headline = "This joint can't be cut, so there's no table."
   ui.spacer()
-  ui.text("This joint can't be cut, so there's no table.", style: failure_style, align: :center)
+  if room.height_of([Run { text: "{headline}\n{explanation}" }]) <= room.rows {
+    ui.text(headline, style: failure_style, align: :center)
+  }
+
   ui.text(explanation, align: :center)
   ui.spacer()
 }
 
-// The input starts empty. If it held the value as it's shown, Enter alone could round the joint.
-fn prompt_line(edit state: State) {
-  var prompt = state.prompt else return
-  unit = if prompt.field is :angle { "degrees" } else { state.app.unit.symbol }
-  ui.row(() => {
-    ui.label("{prompt.field.label} ({unit}): ", style: key_style)
-    is_entered = ui.text_input("value", edit prompt.text, placeholder: "Enter sets it, Esc cancels")
-    state.prompt = prompt
-    if is_entered { state.submit(prompt) }
-  })
+fn Prompt.label(self, unit: Unit) -> Text {
+  "{@field.label} ({if @field is :angle { "degrees" } else { unit.symbol }}): "
+}
+
+fn Prompt.fits_one_row(self, unit: Unit, columns: Size) -> Bool {
+  display_width(@label(unit)) + min_input_columns <= columns
+}
+
+fn Prompt.height(self, unit: Unit, room: Room) -> Size {
+  if @fits_one_row(unit, room.columns) { return 1 }
+  room.height_of([Run { text: @label(unit) }]) + 1
+}
+
+fn prompt_line(edit state: State, columns: Size) {
+  prompt = state.prompt else return
+  if prompt.fits_one_row(state.app.unit, columns) {
+    ui.row(() => label_and_input(edit state, prompt))
+  } else {
+    label_and_input(edit state, prompt)
+  }
 
   if ui.is_pressed(:escape) { state.prompt = none }
+}
+
+// The input starts empty. If it held the value as it's shown, Enter alone could round the joint.
+fn label_and_input(edit state: State, take prompt: Prompt) {
+  ui.text(prompt.label(state.app.unit), style: key_style)
+  is_entered = ui.text_input("value", edit prompt.text, placeholder: "Enter sets it, Esc cancels")
+  state.prompt = prompt
+  if is_entered { state.submit(prompt) }
 }
 
 fn all_keys(app: App) -> List<(Text, Text)> {
@@ -294,9 +319,9 @@ fn all_keys(app: App) -> List<(Text, Text)> {
   ]
 }
 
-fn key_help(columns: Size, keys: [(Text, Text)]) {
-  flow(columns, keys.map(((key, action)) => {
-    item: List<Run> = [Run { text: key, style: key_style }, Run { text: " {action}" }]
+fn key_help(columns: Size, keys: [(Text, Text)]) -> List<Line> {
+  pack(columns, keys.map(((key, action)) => {
+    item: Line = [Run { text: key, style: key_style }, Run { text: " {action}" }]
     item
   }))
 }

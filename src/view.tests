@@ -216,6 +216,17 @@ test "a small window shows what's being typed" {
   expect says(screen_after("260.3mm", each((30, 6), (16, 24))), "Branch OD (in): 60.3mm")
 }
 
+test "a prompt keeps its text while a resize moves its input to another row" {
+  var state = State {}, session = ui.Session.new((80, 24))
+  for (keys, size) in [("22", (80, 24)), (" 7", (16, 24)), ("/8", (80, 24)), ("\r", (80, 1))] {
+    session.resize(size)
+    session.send_keys(keys)
+    _ = render(edit session, edit state)
+  }
+
+  expect state.prompt is none and state.app.dimensions.branch == 73_025_000
+}
+
 test "a small window doesn't cut a digit off a value" {
   screen = screen_after("", (19, 5))
   expect screen.contains("2.37") == screen.contains("2.375")
