@@ -552,3 +552,24 @@ test "no message gives way to a less important line, and a value is whole or lef
     }
   }
 }
+
+test "a window leaves things out in the order that NOTES.md gives" (seed: u64) {
+  var rng = random.new(seed), state = State {}, session = ui.Session.new(large)
+  odd = model.odd_joints[rng.below(model.odd_joints.size)]
+  joint = [Model {}, odd, model.random_joint(seed)][rng.below(3)]
+  session.send_keys(keys_for(joint, rng.below(joint.count)) + ["", "s", "1x\r"][rng.below(3)])
+  _ = render(edit session, edit state)
+
+  for columns in [9 + rng.below(12), 20 + rng.below(80), 60] {
+    for rows in 1..=16 + 300 / columns {
+      session.resize((columns, rows))
+      screen = squeezed(render(edit session, edit state).text())
+
+      // Each part is only there if the next one is too.
+      parts = ["Circumference", "MarkAroundTocut", "●", "Grind", "Linetocut", "Around"]
+      for at in 1..parts.size {
+        expect screen.contains(parts[at]) or not screen.contains(parts[at - 1])
+      }
+    }
+  }
+}
