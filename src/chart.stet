@@ -13,6 +13,7 @@ const faint_style = Style { dim: true }
 
 // The reference line and the marks' numbers are below the curve.
 const footer_rows = 2
+pub const min_rows = footer_rows + 1
 
 // The curve is drawn in braille, whose cells are two dots wide and four tall. These are the dots'
 // bits, by column and then from the bottom up.
@@ -26,7 +27,7 @@ type Plot { left: Size, width: Size, height: Size, top: F64 }
 pub fn draw(edit frame: Frame, cut: Cut, marks: [Mark], selected: Size, unit: Unit) {
   greatest = cut.greatest_depth()
   left = unit.measurement(greatest).size + 1
-  if frame.columns < left + 8 or frame.rows < footer_rows + 1 { return }
+  if frame.columns < left + 8 or frame.rows < min_rows { return }
 
   plot = Plot {
     left,

@@ -3,6 +3,7 @@ import extra/term_ui as ui
 import extra/tui { Run, Style, display_width }
 import ./app { Action, App }
 import ./chart { selected_style }
+import ./cut { Cut }
 import ./entry
 import ./field { Field }
 import ./help { key_style }
@@ -17,8 +18,9 @@ const value_style = Style { bold: true }
 const success_style = Style { color: :green, bold: true }
 const failure_style = Style { color: :red, bold: true }
 
-// The table gives way if it would leave the curve narrower than this.
-const min_chart_columns = 32
+// The table gives way if it would leave less than this for the curve and the gap beside it. The
+// widest table has 29 columns, so a roomy window always has its table.
+const min_chart_columns = 31
 
 // A window that's smaller than this leaves out the less useful lines, to make room for the curve.
 const roomy_columns = 60
@@ -208,14 +210,6 @@ fn body(state: State, columns: Size, rows: Size, is_roomy: Bool) {
   var room = Room { columns, rows }
   cut = app.cut() catch problem { return refusal(problem.explanation(app.unit), room) }
   measured = marks.measure(cut, app.mark_count)
-  ui.row(height: :fill, gap: 2, () => {
-    ui.canvas((edit frame) => chart.draw(edit frame, cut, measured, app.selected, app.unit))
-    lines = sheet.short_table(measured, app.unit)
-    if state.shows_table and columns - lines[0].size >= min_chart_columns {
-      mark_table(lines, app.selected)
-    }
-  })
-
   var below = readout(app, measured[app.selected], columns)
   if is_roomy {
     below += pack(columns, [
@@ -224,7 +218,26 @@ fn body(state: State, columns: Size, rows: Size, is_roomy: Bool) {
     ])
   }
 
-  draw(room.fit_whole(below))
+  // The curve and the table only get rows once every measurement has.
+  fitted = room.fit_whole(below)
+  if fitted.size == below.size and room.rows >= chart.min_rows {
+    curve_and_table(state, cut, measured, columns)
+  } else {
+    ui.spacer()
+  }
+
+  draw(fitted)
+}
+
+fn curve_and_table(state: State, cut: Cut, measured: [Mark], columns: Size) {
+  app = state.app
+  ui.row(height: :fill, gap: 2, () => {
+    ui.canvas((edit frame) => chart.draw(edit frame, cut, measured, app.selected, app.unit))
+    lines = sheet.short_table(measured, app.unit)
+    if state.shows_table and columns - lines[0].size >= min_chart_columns {
+      mark_table(lines, app.selected)
+    }
+  })
 }
 
 // `lines` starts with the headings. The rest scroll to keep the selected mark near the middle.

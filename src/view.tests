@@ -194,6 +194,11 @@ test "so does a short one" {
   expect screen.contains("●") or not screen.contains("To cut")
 }
 
+test "a window that has the overall lengths has room for the widest table" {
+  screen = screen_after("1100000mm\r2100000mm\r40.01\reNNNN", (60, 18))
+  expect screen.contains("Circumference") and screen.contains("To cut")
+}
+
 test "the measurements are the same in any window that has room for them" {
   screen = screen_after(right.repeat(3), (each(30, 40, 59, 60, 80, 250), each(12, 17, 18, 24, 70)))
   expect says(screen, "Mark 3 at 67.5° Around 1.399 in (1 13/32) Line to cut 0.614 in (5/8)")
