@@ -514,7 +514,7 @@ fn messages(state: State) -> List<Text> {
   var texts: List<Text> = [" {state.app.edge.heading()} "]
   if state.prompt is some(Prompt { field, text }) {
     unit = if field is :angle { "degrees" } else { state.app.unit.symbol }
-    texts.push("{field.label} ({unit}):\n{text}")
+    texts.push("{field.label} ({unit}):\n{text} ")  // The space is for the cursor.
   }
 
   if state.notice is some(notice) { texts.push(notice.text) }
