@@ -1,6 +1,7 @@
 # Notes
 
 ## Open questions
+- **Should the table say how to shape the wall between the two edges?** It gives only the edges, and the saved sheet doesn't say that the wall has to be hollowed. A flat bevel is within 0.015 in for the smaller branches that were tried. But with equal pipes and the outside edge fitted, it holds the branch off the main, against rule 1: by 0.26 in for 4.5 in pipes with a 0.237 in wall at 90°, and by 0.37 in at 45°. The sheet could warn of that, or gain a column for the middle of the wall.
 - **Is a branch that's wider than the main allowed if its bore is narrower?** The inside edge could still touch the main. SPEC.md names a wider branch as a joint that can't be made, so it's refused for both edges. Equal diameters are allowed.
 - **Where does the reference line go?** SPEC.md doesn't say. It touches the cut at the throat, which is the branch's shortest side, so every distance is measured toward the end that's being cut.
 - **May the branch be off center?** SPEC.md gives no offset, so the two pipes' center lines always meet.
