@@ -79,3 +79,12 @@ test "an angle above 90° gives the same sheet as 180° minus that angle" (seed:
   sheets = [joint, Model { ..joint, angle: 18_000 - joint.angle }].map(sheet_for)
   expect sheets[0].cut_text("Circumference").1 == sheets[1].cut_text("Circumference").1
 }
+
+// Two 4 in Schedule 40 pipes at a right angle.
+const equal_pipes = Model { branch: 114_300_000, wall: 6_019_800, angle: 9000, fits_inside: false }
+
+test "the sheet says how much a flat bevel leaves on the wall between the edges" {
+  (angle, left_on) = each((9000, "0.262"), (4500, "0.370"))
+  rows = sheet_for(Model { ..equal_pipes, angle }).lines().last_items(16).map(row => copy row)
+  expect rows[4].ends_with(left_on) and rows[12].ends_with(left_on)
+}
