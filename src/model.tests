@@ -49,10 +49,15 @@ pub const odd_joints: List<Model> = [
   Model { main: largest, branch: largest, wall: largest / 2 - 1, angle: 17_999, count: 8 },
 ]
 
-// Returns how far along the branch an edge touches the main, from where the center lines cross.
-fn Model.contact(self, is_inside: Bool, turn: F64) -> F64 {
+// A place in the wall is a share of the way across it, from the fitted edge to the other one.
+const fitted = 0.0
+const other = 1.0
+
+// Returns how far along the branch a place in the wall touches the main, from where the center
+// lines cross.
+fn Model.contact(self, across: F64, turn: F64) -> F64 {
   main = F64(@main) / 2.0
-  radius = F64(@branch - if is_inside { 2 * @wall } else { 0 }) / 2.0
+  radius = F64(@branch) / 2.0 - F64(@wall) * if @fits_inside { 1.0 - across } else { across }
   angle = F64(min(@angle, 18_000 - @angle)) * pi / 18_000.0
   toward_throat = radius * (2.0 * pi * turn).cos()
 
@@ -71,24 +76,41 @@ fn Model.contact(self, is_inside: Bool, turn: F64) -> F64 {
   clear
 }
 
-pub fn Model.line_to_center(self) -> F64 { @contact(@fits_inside, 0.0) }
+pub fn Model.line_to_center(self) -> F64 { @contact(fitted, 0.0) }
 pub fn Model.circumference(self) -> F64 { pi * F64(@branch) }
 pub fn Model.around(self, mark: Int) -> F64 { @circumference() * @turn(mark) }
 pub fn Model.depth(self, mark: Int) -> F64 { @depth_at(@turn(mark)) }
 
 pub fn Model.grind(self, mark: Int) -> F64 {
-  max(@contact(not @fits_inside, @turn(mark)) - @contact(@fits_inside, @turn(mark)), 0.0)
+  max(@contact(other, @turn(mark)) - @contact(fitted, @turn(mark)), 0.0)
+}
+
+// Returns the most by which any place in the wall is too long to clear the main, once it's beveled
+// flat by `grind`. It searches across the wall, again and again around the worst place so far.
+fn Model.left_on(self, mark: Int, grind: F64) -> F64 {
+  turn = @turn(mark)
+  var worst = 0.5, step = 0.5 / 2.0
+  for _ in 0..30 {
+    places = List.filled_by(5, at => worst + F64(at - 2) * step)
+    worst = places
+        .filter(across => fitted <= across <= other)
+        .max_by(across => @contact(across, turn) - across * grind)
+      else panic("there's a middle one")
+    step /= 2.0
+  }
+
+  @contact(worst, turn) - worst * grind - @contact(fitted, turn)
 }
 
 fn Model.turn(self, mark: Int) -> F64 { F64(mark) / F64(@count) }
-pub fn Model.depth_at(self, turn: F64) -> F64 { @line_to_center() - @contact(@fits_inside, turn) }
+pub fn Model.depth_at(self, turn: F64) -> F64 { @line_to_center() - @contact(fitted, turn) }
 
 // Searches half of the cut for its longest point, again and again around the best so far.
 pub fn Model.greatest_depth(self) -> F64 {
   var best = 0.25, step = 0.25 / 4.0
   for _ in 0..26 {
     turns = List.filled_by(9, at => best + F64(at - 4) * step)
-    best = turns.min_by(turn => @contact(@fits_inside, turn)) else panic("there are nine")
+    best = turns.min_by(turn => @contact(fitted, turn)) else panic("there are nine")
     step /= 4.0
   }
 
@@ -198,6 +220,25 @@ pub fn Model.check_values(self, text: Str) {
 
 pub fn Model.degrees(self, mark: Int) -> Text { "{360.0 * F64(mark) / F64(@count)}" }
 
+// Returns the headings of a saved table, and then the cells of each mark.
+fn Model.table_of(self, sheet: Str) -> List<List<Text>> {
+  // Cells are two spaces or more apart, since a fraction has one space inside it.
+  sheet.lines().last_items(@count + 1).map(line => {
+    line.split_text("  ").filter_map(cell => if cell.is_blank() { none } else { copy cell.trim() })
+  })
+}
+
+// Takes off what a saved table says to at each mark. That has to be all that would hold the fitted
+// edge off the main, and no more, to within the rounding of the two numbers.
+pub fn Model.check_seats(self, sheet: Str) {
+  lines = @table_of(sheet)
+  for mark, cells in lines[1..] {
+    taken = Map.of(List.filled_by(cells.size, at => at), at => (lines[0][at], cells[at]))
+    hollow = taken.get("Hollow").map(cell => @read(cell)) else 0.0
+    expect (@left_on(mark, @read(taken["Grind"])) - hollow).abs() <= @step() + slack
+  }
+}
+
 // Checks every number in a saved table.
 pub fn Model.check_sheet(self, sheet: Str) {
   expect sheet.starts_with("Pipe saddle template: {@heading()}\n")
@@ -213,11 +254,7 @@ pub fn Model.check_sheet(self, sheet: Str) {
   reader.skip("Line to center")
   @check_reading(edit reader, @line_to_center())
 
-  // Cells are two spaces or more apart, since a fraction has one space inside it.
-  lines = sheet.lines().last_items(@count + 1).map(line => {
-    line.split_text("  ").filter_map(cell => if cell.is_blank() { none } else { copy cell.trim() })
-  })
-
+  lines = @table_of(sheet)
   expect lines[0].filter(cell => cell != "(tape)").join(", ")
     == "Mark, Degrees, Around, Line to cut, Grind"
 

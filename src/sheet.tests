@@ -70,6 +70,13 @@ test "so it is at the limits of every value" {
   joint.check_sheet(sheet_for(joint))
 }
 
+test "a branch that's shaped as the sheet says seats, and loses no more than that takes" (
+  seed: u64,
+) {
+  joint = model.random_joint(seed)
+  joint.check_seats(sheet_for(joint))
+}
+
 test "the pipe's end leaves room for a cut that's longest at its sides" {
   expect sheet_for(model.odd_joints[0]).contains("Line to pipe end  at least 1.245 in\n")
 }
