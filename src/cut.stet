@@ -37,11 +37,12 @@ fn Cut.acute_angle(self) -> F64 {
   (F64(min(angle, straight - angle)) / F64(degree)).to_radians()
 }
 
-// Returns where `edge` would meet the main, as a distance along the branch from the point where
-// the two center lines cross.
-fn Cut.reach(self, edge: Edge, turn: F64) -> F64 {
+fn Cut.reach(self, edge: Edge, turn: F64) -> F64 { @reach_at(@branch_radius(edge), turn) }
+
+// Returns where the wall would meet the main, `radius` from the branch's center line. It's a
+// distance along the branch from the point where the two center lines cross.
+fn Cut.reach_at(self, radius: F64, turn: F64) -> F64 {
   main = @main_radius()
-  radius = @branch_radius(edge)
   sideways = radius * (turn * tau).sin()
 
   // This is how far the main's surface has dropped from its crown, `sideways` from the middle.
@@ -54,8 +55,29 @@ fn Cut.reach(self, edge: Edge, turn: F64) -> F64 {
 pub fn Cut.depth(self, turn: F64) -> Length { to_length(@reach(@edge, 0.0) - @reach(@edge, turn)) }
 
 // Returns how far back the other edge has to be ground here, so that it doesn't hit the main first.
-pub fn Cut.bevel(self, turn: F64) -> Length {
-  to_length(max(@reach(@edge.other(), turn) - @reach(@edge, turn), 0.0))
+pub fn Cut.bevel(self, turn: F64) -> Length { to_length(@exact_bevel(turn)) }
+
+fn Cut.exact_bevel(self, turn: F64) -> F64 {
+  max(@reach(@edge.other(), turn) - @reach(@edge, turn), 0.0)
+}
+
+// Returns the most by which the wall is still too long to clear the main here, once it's beveled
+// flat from the fitted edge to the other one.
+pub fn Cut.hollow(self, turn: F64) -> Length {
+  // In line with the main's crown, its surface is straight, and so a flat bevel follows it.
+  sideways = (turn * tau).sin().abs()
+  if sideways == 0.0 { return 0 }
+
+  fitted = @branch_radius(@edge)
+  slope = @exact_bevel(turn) / (@branch_radius(@edge.other()) - fitted)
+
+  // The main bulges furthest into the bevel at the radius where the two are parallel. If that's
+  // beyond the wall, the worst place is the edge that's nearer to it.
+  tilt = (turn * tau).cos() * @acute_angle().cos() - slope * @acute_angle().sin()
+  parallel = @main_radius() * tilt / (sideways * sideways.hypot(tilt))
+  worst = parallel.clamp(@branch_radius(:inside), @branch_radius(:outside))
+
+  to_length(max(@reach_at(worst, turn) - @reach(@edge, turn) - slope * (worst - fitted), 0.0))
 }
 
 // Returns the distance from the throat. It's on the outside of the branch whichever edge is

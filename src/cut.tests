@@ -30,10 +30,11 @@ test "at 45° or 135°, the far side is one diameter longer than the throat" {
 // The tests below put the branch in space and measure to the main's center line, which is the x
 // axis. They use no formula of the code's.
 
-// Returns how far a point on an edge of the branch is outside the main's surface. It's `along`
-// the branch from where the center lines cross.
-fn clearance(dimensions: Dimensions, edge: Edge, turn: F64, along: F64) -> F64 {
-  radius = F64(dimensions.branch - if edge is :inside { 2 * dimensions.wall } else { 0 }) / 2.0
+// Returns how far a point in the wall is outside the main's surface. It's a share of the way
+// `across` from `edge` to the other one, and `along` the branch from where the center lines cross.
+fn clearance(dimensions: Dimensions, edge: Edge, turn: F64, along: F64, across: F64 = 0.0) -> F64 {
+  inward = if edge is :inside { 1.0 - across } else { across }
+  radius = F64(dimensions.branch) / 2.0 - inward * F64(dimensions.wall)
   angle = F64(dimensions.angle) / 36_000.0 * tau
 
   // The branch points along (cos, 0, sin), and its throat faces the nearer end of the main.
@@ -43,7 +44,7 @@ fn clearance(dimensions: Dimensions, edge: Edge, turn: F64, along: F64) -> F64 {
   y.hypot(z) - F64(dimensions.main) / 2.0
 }
 
-// Every length is rounded to a nanometer, and a point is found from up to three of them.
+// Every length is rounded to a nanometer, and a point is found from up to four of them.
 const tolerance = 2.0
 
 fn check_fit(cut: Cut) {
@@ -59,6 +60,14 @@ fn check_fit(cut: Cut) {
     // Once it's ground, the other edge is clear too, and no more is ground off than it takes.
     other = clearance(dimensions, cut.edge.other(), turn, along + F64(cut.bevel(turn)))
     expect other >= -tolerance and (cut.bevel(turn) == 0 or other <= tolerance)
+
+    // Once it's hollowed, so is all the wall between them.
+    (bevel, hollow) = (F64(cut.bevel(turn)), F64(cut.hollow(turn)))
+    for place in 1..32 {
+      across = F64(place) / 32.0
+      end = along + across * bevel + hollow
+      expect clearance(dimensions, cut.edge, turn, end, across) >= -tolerance
+    }
 
     expect cut.depth(turn) <= cut.greatest_depth() + 1
   }

@@ -15,7 +15,14 @@ pub spec fn are_neighbors(smaller: Int, larger: Int) -> Bool {
 }
 
 // `angle` is how far around the branch the mark is.
-pub data Mark { number: Size, angle: Size, around: Length, depth: Length, bevel: Length }
+pub data Mark {
+  number: Size,
+  angle: Size,
+  around: Length,
+  depth: Length,
+  bevel: Length,
+  hollow: Length,
+}
 
 // Returns the next larger count, or the same one if it's the largest.
 pub fn more_than(count: MarkCount) -> MarkCount {
@@ -51,6 +58,7 @@ pub fn measure(cut: Cut, count: MarkCount) -> List<Mark> {
       around: cut.around(F64(number) / F64(count)),
       depth: cut.depth(mirrored),
       bevel: cut.bevel(mirrored),
+      hollow: cut.hollow(mirrored),
     }
   })
 }

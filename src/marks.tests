@@ -12,6 +12,7 @@ test "the marks are evenly spaced, and each is on the cut" {
     expect mark.number == number and mark.angle * count == 360 * degree * number
     expect (mark.around - 239_389_360 * number / count).abs() <= 1  // π × 3 in
     expect (mark.depth - cut.depth(turn)).abs() <= 1 and (mark.bevel - cut.bevel(turn)).abs() <= 1
+    expect (mark.hollow - cut.hollow(turn)).abs() <= 1
     expect mark.depth == marks[(count - number) % count].depth
   }
 }

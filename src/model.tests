@@ -85,6 +85,8 @@ pub fn Model.grind(self, mark: Int) -> F64 {
   max(@contact(other, @turn(mark)) - @contact(fitted, @turn(mark)), 0.0)
 }
 
+pub fn Model.hollow(self, mark: Int) -> F64 { @left_on(mark, @grind(mark)) }
+
 // Returns the most by which any place in the wall is too long to clear the main, once it's beveled
 // flat by `grind`. It searches across the wall, again and again around the worst place so far.
 fn Model.left_on(self, mark: Int, grind: F64) -> F64 {
@@ -234,8 +236,8 @@ pub fn Model.check_seats(self, sheet: Str) {
   lines = @table_of(sheet)
   for mark, cells in lines[1..] {
     taken = Map.of(List.filled_by(cells.size, at => at), at => (lines[0][at], cells[at]))
-    hollow = taken.get("Hollow").map(cell => @read(cell)) else 0.0
-    expect (@left_on(mark, @read(taken["Grind"])) - hollow).abs() <= @step() + slack
+    left_on = @left_on(mark, @read(taken["Grind"]))
+    expect (left_on - @read(taken["Hollow"])).abs() <= @step() + slack
   }
 }
 
@@ -256,15 +258,17 @@ pub fn Model.check_sheet(self, sheet: Str) {
 
   lines = @table_of(sheet)
   expect lines[0].filter(cell => cell != "(tape)").join(", ")
-    == "Mark, Degrees, Around, Line to cut, Grind"
+    == "Mark, Degrees, Around, Line to cut, Grind, Hollow"
 
   width = if @is_metric { 1 } else { 2 }
   for mark, cells in lines[1..] {
-    expect cells.size == 2 + 3 * width and cells[0] == "{mark}" and cells[1] == @degrees(mark)
+    expect cells.size == 3 + 3 * width and cells[0] == "{mark}" and cells[1] == @degrees(mark)
     for column, exact in [@around(mark), @depth(mark), @grind(mark)] {
       @check_decimal(cells[2 + column * width], exact)
       if not @is_metric { check_tape(cells[3 + column * width], exact) }
     }
+
+    @check_decimal(cells[2 + 3 * width], @hollow(mark))
   }
 }
 

@@ -51,6 +51,9 @@ fn full_table(marks: [Mark], unit: Unit) -> List<Text> {
   columns += length_columns("Around", marks, unit, mark => mark.around)
   columns += length_columns("Line to cut", marks, unit, mark => mark.depth)
   columns += length_columns("Grind", marks, unit, mark => mark.bevel)
+
+  // This one has no fractions, so that the sheet stays narrow.
+  columns.push(column("Hollow", marks, mark => unit.measurement(mark.hollow)))
   lay_out(columns)
 }
 
@@ -62,6 +65,8 @@ pub fn instructions(edge: Edge) -> Text {
     3. At each mark, measure from the line toward the end, to the cut.
     4. Cut square to the wall, so that the {edge.name} edge meets the main.
     5. Where a mark says so, grind the {edge.other().name} edge back to clear it.
+    6. Where Hollow isn't zero, dish the wall between the edges to follow the main,
+       by that much at the deepest, and leave the fitted edge alone.
     """
 }
 

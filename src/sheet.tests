@@ -25,18 +25,20 @@ test "the sheet has all that's needed at the bench" {
     3. At each mark, measure from the line toward the end, to the cut.
     4. Cut square to the wall, so that the inside edge meets the main.
     5. Where a mark says so, grind the outside edge back to clear it.
+    6. Where Hollow isn't zero, dish the wall between the edges to follow the main,
+       by that much at the deepest, and leave the fitted edge alone.
 
     Lengths are in inches, to the nearest 0.001, and for a tape to the nearest 1/32.
 
-    Mark  Degrees  Around   (tape)  Line to cut  (tape)  Grind  (tape)
-       0        0   0.000        0        0.000       0  0.250     1/4
-       1       45   0.785    25/32        0.321    5/16  0.095    3/32
-       2       90   1.571   1 9/16        0.956   31/32  0.000       0
-       3      135   2.356  2 11/32        1.382   1 3/8  0.000       0
-       4      180   3.142   3 5/32        1.500   1 1/2  0.000       0
-       5      225   3.927  3 15/16        1.382   1 3/8  0.000       0
-       6      270   4.712  4 23/32        0.956   31/32  0.000       0
-       7      315   5.498    5 1/2        0.321    5/16  0.095    3/32
+    Mark  Degrees  Around   (tape)  Line to cut  (tape)  Grind  (tape)  Hollow
+       0        0   0.000        0        0.000       0  0.250     1/4   0.000
+       1       45   0.785    25/32        0.321    5/16  0.095    3/32   0.003
+       2       90   1.571   1 9/16        0.956   31/32  0.000       0   0.000
+       3      135   2.356  2 11/32        1.382   1 3/8  0.000       0   0.000
+       4      180   3.142   3 5/32        1.500   1 1/2  0.000       0   0.000
+       5      225   3.927  3 15/16        1.382   1 3/8  0.000       0   0.000
+       6      270   4.712  4 23/32        0.956   31/32  0.000       0   0.000
+       7      315   5.498    5 1/2        0.321    5/16  0.095    3/32   0.003
 
     """
 }
@@ -90,8 +92,36 @@ test "an angle above 90° gives the same sheet as 180° minus that angle" (seed:
 // Two 4 in Schedule 40 pipes at a right angle.
 const equal_pipes = Model { branch: 114_300_000, wall: 6_019_800, angle: 9000, fits_inside: false }
 
+// Returns the last cell of each mark's row.
+fn hollows(joint: Model) -> List<Text> {
+  sheet = sheet_for(joint)
+  sheet.lines().last_items(joint.count).map(row => copy row.words().last() else panic("it's empty"))
+}
+
 test "the sheet says how much a flat bevel leaves on the wall between the edges" {
   (angle, left_on) = each((9000, "0.262"), (4500, "0.370"))
-  rows = sheet_for(Model { ..equal_pipes, angle }).lines().last_items(16).map(row => copy row)
-  expect rows[4].ends_with(left_on) and rows[12].ends_with(left_on)
+  column = hollows(Model { ..equal_pipes, angle })
+  expect column[4] == left_on and column[12] == left_on
+}
+
+test "on equal pipes, the wall is hollowed most at the sides" {
+  expect hollows(equal_pipes)[..9].join(" ")
+    == "0.000 0.001 0.004 0.025 0.262 0.025 0.004 0.001 0.000"
+
+  expect hollows(Model { ..equal_pipes, is_metric: true })[3..5].join(" ") == "0.6 6.6"
+  expect hollows(Model { ..equal_pipes, angle: each(4500, 13_500) })[3..6].join(" ")
+    == "0.035 0.370 0.035"
+}
+
+test "with the inside edge fitted, there's seldom much to hollow" {
+  expect hollows(Model { ..equal_pipes, fits_inside: true }).all(cell => cell == "0.000")
+  for mark, cell in hollows(Model {}) {
+    expect cell == if mark is 2 | 14 { "0.001" } else { "0.000" }
+  }
+}
+
+const thick_wall = Model { main: 2 * inch, branch: 2 * inch, wall: inch / 2, angle: 5000 }
+
+test "the middle of a wall can hit though both its edges clear" {
+  expect sheet_for(thick_wall).lines().last_items(16)[2].ends_with("  0.000       0   0.034")
 }

@@ -38,7 +38,7 @@ fn main() {
   rows = io.read_text("saddle-1.txt").lines().map(line => line.words().list().join(" "))
 
   // For equal pipes, the far side is the diameter over the angle's tangent from the line.
-  if not rows.has("36 180 157079.6 572957789.3 22411.8") { panic("mark 36 is wrong in {rows}") }
+  if not rows.has("36 180 157079.6 572957789.3 22411.8 0.0") { panic("mark 36 is wrong in {rows}") }
   terminal.add("q".bytes)
 
   // Read to the end, since it can't end while the terminal's buffer is full.
