@@ -262,13 +262,16 @@ fn labeled(label: Str, value: Str, style: Style = value_style) -> Line {
 
 fn readout(app: App, mark: Mark, columns: Size) -> List<Line> {
   other_edge = app.edge.other().name
-  var lines = pack(columns, [
+  to_mark = pack(columns, [
     labeled("Mark", "{mark.number} at {degrees(mark.angle)}°", selected_style),
     labeled("Around", app.unit.reading(mark.around), selected_style),
     labeled("Line to cut", app.unit.reading(mark.depth), selected_style),
   ])
-  lines.push(labeled("Grind {other_edge} edge back", app.unit.reading(mark.bevel), selected_style))
-  lines
+
+  to_mark + pack(columns, [
+    labeled("Grind {other_edge} edge back", app.unit.reading(mark.bevel), selected_style),
+    labeled("Hollow", app.unit.reading(mark.hollow), selected_style),
+  ])
 }
 
 // The headline gives way to the reason.

@@ -92,6 +92,15 @@ test "the measurements follow the edge" {
   expect says(screen_after("e" + right.repeat(8)), "Line to cut 1.371 in (1 3/8) Grind inside edge")
 }
 
+// The keys for two 4 in Schedule 40 pipes at a right angle, with the outside edge fitted.
+const equal_pipes = "24.5\r3.237\r490\re"
+
+test "Hollow comes after Grind, in the same form" {
+  keys = equal_pipes + right.repeat(4)
+  expect says(screen_after(keys), "Grind inside edge back 1.005 in (1) Hollow 0.262 in (1/4)")
+  expect says(screen_after(keys + "u"), "Grind inside edge back 25.5 mm Hollow 6.6 mm")
+}
+
 test "n and N change the number of marks" {
   expect says(screen_after("N" + right), "Mark 1 at 15°")
   expect says(screen_after("nnn" + right), "Mark 1 at 45°")
@@ -200,9 +209,13 @@ test "a window that has the overall lengths has room for the widest table" {
 }
 
 test "the measurements are the same in any window that has room for them" {
-  screen = screen_after(right.repeat(3), (each(30, 40, 59, 60, 80, 250), each(12, 17, 18, 24, 70)))
+  size = (each(30, 40, 59, 60, 80, 250), each(12, 17, 18, 24, 70))
+  screen = screen_after(right.repeat(3), size)
   expect says(screen, "Mark 3 at 67.5° Around 1.399 in (1 13/32) Line to cut 0.614 in (5/8)")
   expect says(screen, "Grind outside edge back 0.000 in (0)")
+
+  // Grind takes the smallest window's last rows.
+  expect says(screen, "Hollow 0.000 in (0)") == (size != (30, 12))
 }
 
 test "a small window still has the curve, the reason for a refusal and the prompt" {
@@ -297,6 +310,7 @@ test "whatever is typed, the edge is shown, and only a joint that can be made ha
 
     _ = state.app.cut() catch _ {
       expect not ["Around", "To cut", "Line to", "Grind", "●"].any(word => screen.contains(word))
+      expect state.shows_help or not screen.contains("Hollow")
       continue
     }
 
@@ -341,6 +355,8 @@ fn check_screen(screen: Str, joint: Model, selected: Size) {
   joint.check_reading(edit reader, joint.depth(selected))
   reader.skip("Grind {joint.other_edge()} edge back")
   joint.check_reading(edit reader, joint.grind(selected))
+  reader.skip("Hollow")
+  joint.check_reading(edit reader, joint.hollow(selected))
   reader.skip("Circumference")
   joint.check_overall_lengths(edit reader)
 
@@ -460,9 +476,9 @@ fn check_whole(screen: Str, label: Str, reading: Str) {
 }
 
 test "in every small window, a measurement is shown whole or not at all" {
-  (keys, around, depth, grind) = each(
-    (right.repeat(3), "1.399 in (1 13/32)", "0.614 in (5/8)", "0.000 in (0)"),
-    ("u" + right, "11.8 mm", "2.2 mm", "1.8 mm"),
+  (keys, around, depth, grind, hollow) = each(
+    (right.repeat(3), "1.399 in (1 13/32)", "0.614 in (5/8)", "0.000 in (0)", "0.000 in (0)"),
+    ("u" + right, "11.8 mm", "2.2 mm", "1.8 mm", "0.0 mm"),
   )
   var state = State {}, session = ui.Session.new(large)
   session.send_keys(keys + each("", "1", "1x\r"))
@@ -475,6 +491,7 @@ test "in every small window, a measurement is shown whole or not at all" {
     check_whole(screen, "Around", around)
     check_whole(screen, "Line to cut", depth)
     check_whole(screen, "Grind", "outside edge back {grind}")
+    check_whole(screen, "Hollow", hollow)
   }
 }
 
@@ -571,7 +588,7 @@ test "a window leaves things out in the order that NOTES.md gives" (seed: u64) {
       screen = squeezed(render(edit session, edit state).text())
 
       // Each part is only there if the next one is too.
-      parts = ["Circumference", "MarkAroundTocut", "●", "Grind", "Linetocut", "Around"]
+      parts = ["Circumference", "MarkAroundTocut", "●", "Hollow", "Grind", "Linetocut", "Around"]
       for at in 1..parts.size {
         expect screen.contains(parts[at]) or not screen.contains(parts[at - 1])
       }
