@@ -22,9 +22,7 @@ pub fn page(app: App) {
     key("n N", "fewer or more marks")
     key("t", "hide or show the table")
     key("s", "save the table as a new text file in this folder")
-    key("q", "quit")
 
-    ui.label("")
     heading("At the bench")
     ui.text(sheet.instructions(app.edge))
     ui.text("The curve is stretched to fill the window, so go by the numbers.")

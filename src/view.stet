@@ -94,7 +94,7 @@ fn help_screen(edit state: State) {
   ui.with_size((columns, _) => {
     draw(banner(state.app, columns))
     help.page(state.app)
-    draw(key_help(columns, [("Esc", "back"), ("↑↓", "scroll")]))
+    draw(key_help(columns, [("Esc", "back"), ("↑↓", "scroll"), ("q", "quit")]))
   })
 }
 

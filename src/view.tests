@@ -171,6 +171,15 @@ test "? shows the keys and how to mark the pipe" {
   expect screen_after(each("??", "?M\x1b")) == screen_after("")
 }
 
+test "the whole help fits at 80 by 24, with what Hollow means" {
+  expect says(
+    screen_after(each("?", "e?")),
+    "6. Where Hollow isn't zero, dish the wall between the edges to follow the main, by that much "
+      + "at the deepest, and leave the fitted edge alone. The curve is stretched to fill the "
+      + "window, so go by the numbers. Esc back ↑↓ scroll q quit",
+  )
+}
+
 test "the help gives each value's own step" {
   (keys, diameter, wall, angle) = each(
     ("?", "0.125 in", "0.01 in", "5°"),
