@@ -1,8 +1,9 @@
 // The evenly spaced marks around the branch. Mark 0 is at the throat.
 import ./cut { Cut }
-import ./units { Length, degree }
+import ./units { Length, degree, inch }
 
 const counts = [8, 12, 16, 24, 36, 48, 72]
+const least_hollow_to_warn_of = inch / 32
 
 pub type MarkCount = Int where 8 <= it <= 72
 
@@ -61,4 +62,20 @@ pub fn measure(cut: Cut, count: MarkCount) -> List<Mark> {
       hollow: cut.hollow(mirrored),
     }
   })
+}
+
+// Returns how far a flat bevel would hold the branch off the main, if that's enough to warn of.
+pub fn standoff(marks: [Mark]) -> Length? {
+  // There's a warning exactly when some Hollow is 1/32 in or more, and it's of the largest.
+  claim (result is none) == every mark in marks { mark.hollow < 793_750 }
+  claim if result is some(largest) {
+    any mark in marks { mark.hollow == largest }
+  }
+
+  claim if result is some(largest) {
+    every mark in marks { mark.hollow <= largest }
+  }
+
+  largest = try marks.map(mark => mark.hollow).max()
+  if largest >= least_hollow_to_warn_of { largest } else { none }
 }

@@ -20,3 +20,9 @@ test "the marks are evenly spaced, and each is on the cut" {
 test "the count stops at each end of its choices" {
   expect [fewer_than(8), more_than(8), fewer_than(72), more_than(72)] == [8, 12, 48, 72]
 }
+
+test "a Hollow of exactly 1/32 in is warned of" {
+  (hollow, is_warned_of) = each((793_749, false), (793_750, true))
+  mark = Mark { number: 0, angle: 0, around: 0, depth: 0, bevel: 0, hollow }
+  expect (standoff([mark]) is not none) == is_warned_of
+}

@@ -205,6 +205,20 @@ pub fn Model.check_overall_lengths(self, edit reader: Reader) {
   reader.skip(@symbol())
 }
 
+// Checks that `text` warns of the largest Hollow if that's 1/32 in or more, and otherwise doesn't.
+pub fn Model.check_warning(self, text: Str) {
+  deepest = List.filled_by(@count, mark => @hollow(mark)).max() else panic("there are marks")
+  if not text.contains("A flat bevel") {
+    expect deepest < 25.4e6 / 32.0 + slack
+    return
+  }
+
+  expect deepest >= 25.4e6 / 32.0 - slack
+  var reader = after(text, "A flat bevel would hold the branch")
+  @check_decimal(reader.next(), deepest)
+  reader.skip("{@symbol()} off the main. Hollow the wall.")
+}
+
 // Checks the four values that were set, wherever they are in `text`.
 pub fn Model.check_values(self, text: Str) {
   size = if @is_metric { 1e6 } else { 25.4e6 }
@@ -250,6 +264,7 @@ pub fn Model.check_sheet(self, sheet: Str) {
     if @is_metric { "millimeters, to the nearest 0.1.\n" } else { "inches, to the nearest 0.001," }
   )
   @check_values(sheet)
+  @check_warning(sheet)
 
   var reader = after(sheet, "° Circumference")
   @check_overall_lengths(edit reader)

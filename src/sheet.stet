@@ -70,6 +70,11 @@ pub fn instructions(edge: Edge) -> Text {
     """
 }
 
+pub fn warning(measured: [Mark], unit: Unit) -> Text? {
+  gap = "{unit.measurement(try marks.standoff(measured))} {unit.symbol}"
+  "A flat bevel would hold the branch {gap} off the main. Hollow the wall."
+}
+
 // The whole table as it's saved, which makes sense without the program.
 pub fn bench_sheet(cut: Cut, count: MarkCount, unit: Unit) -> Text {
   var facts =
@@ -88,12 +93,12 @@ pub fn bench_sheet(cut: Cut, count: MarkCount, unit: Unit) -> Text {
     :millimeters => "Lengths are in millimeters, to the nearest 0.1."
   }
 
-  paragraphs: List<Text> = [
+  measured = marks.measure(cut, count)
+  var paragraphs: List<Text> = [
     "Pipe saddle template: {cut.edge.heading()}",
     facts.map(((label, value)) => "{label.pad_end(17)} {value}").join("\n"),
-    instructions(cut.edge),
-    rounding,
-    full_table(marks.measure(cut, count), unit).join("\n"),
   ]
+  if warning(measured, unit) is some(text) { paragraphs.push(text) }
+  paragraphs += [instructions(cut.edge), rounding, full_table(measured, unit).join("\n")]
   paragraphs.join("\n\n") + "\n"
 }

@@ -125,3 +125,28 @@ const thick_wall = Model { main: 2 * inch, branch: 2 * inch, wall: inch / 2, ang
 test "the middle of a wall can hit though both its edges clear" {
   expect sheet_for(thick_wall).lines().last_items(16)[2].ends_with("  0.000       0   0.034")
 }
+
+test "the sheet warns of the largest Hollow, in its own unit" {
+  (joint, gap) = each(
+    (equal_pipes, "0.262 in"),
+    (Model { ..equal_pipes, is_metric: true }, "6.6 mm"),
+    (Model { ..equal_pipes, angle: 4500 }, "0.370 in"),
+    (Model { ..equal_pipes, angle: 13_500 }, "0.370 in"),
+    (thick_wall, "0.034 in"),
+  )
+  expect sheet_for(joint).contains(
+    "\n\nA flat bevel would hold the branch {gap} off the main. Hollow the wall.\n\n1. Draw"
+  )
+}
+
+test "it doesn't warn where a flat bevel will do" {
+  sheet = sheet_for(each(Model {}, Model { ..equal_pipes, fits_inside: true }))
+  expect not sheet.contains("flat bevel")
+}
+
+test "the warning goes by Hollow before it's rounded, in either unit" {
+  (thousandths, in_inches, warns) = each((4195, "0.031", false), (4200, "0.032", true))
+  joint = Model { ..equal_pipes, branch: thousandths * inch / 1000, is_metric: each(false, true) }
+  expect hollows(joint)[4] == if joint.is_metric { "0.8" } else { in_inches }
+  expect sheet_for(joint).contains("flat bevel") == warns
+}
