@@ -66,7 +66,6 @@ fn joint_screen(edit state: State, columns: Size, rows: Size) {
   app = state.app
   is_roomy = columns >= roomy_columns and rows >= roomy_rows
   heading = banner(app, columns)
-  keys = if is_roomy { all_keys(app) } else { [("?", "help"), ("q", "quit")] }
 
   // The rows are given out in order of need. The body also gets any that are left.
   var room = Room { columns, rows }
@@ -75,6 +74,11 @@ fn joint_screen(edit state: State, columns: Size, rows: Size) {
   notice_rows = room.reserve(state.notice.map(notice => room.height_of([notice])) else 0)
   _ = room.reserve(least_body_height(app, room))
   above = [heading[0]] + room.fit_whole(heading[1..]) + room.fit_whole(values(app, columns))
+
+  // `roomy_rows` allows for a notice of one row. The keys give way to a longer one, so that the
+  // curve doesn't have to.
+  lists_keys = is_roomy and rows >= roomy_rows + notice_rows - 1
+  keys = if lists_keys { all_keys(app) } else { [("?", "help"), ("q", "quit")] }
   below = room.fit_whole(key_help(columns, keys))
 
   draw(above)
@@ -216,6 +220,9 @@ fn body(state: State, columns: Size, rows: Size, is_roomy: Bool) {
       labeled("Circumference", app.unit.reading(cut.circumference())),
       labeled("Line to pipe end", app.unit.at_least(cut.greatest_depth())),
     ])
+    if sheet.warning(measured, app.unit) is some(text) {
+      below.push([Run { text, style: failure_style }])
+    }
   }
 
   // The curve and the table only get rows once every measurement has.

@@ -101,6 +101,30 @@ test "Hollow comes after Grind, in the same form" {
   expect says(screen_after(keys + "u"), "Grind inside edge back 25.5 mm Hollow 6.6 mm")
 }
 
+test "the warning is there in either unit, whichever mark is selected" {
+  (unit, gap) = each(("", "0.262 in"), ("u", "6.6 mm"))
+  screen = screen_after(equal_pipes + unit + right.repeat(each(0..16)))
+  expect screen.contains("A flat bevel would hold the branch {gap} off the main. Hollow the wall.")
+  expect screen.contains("●") and screen.contains("To cut") and screen.contains("s save")
+}
+
+test "it comes and goes with the joint, and not with the unit" {
+  (keys, warns) = each(
+    ("", false),
+    (equal_pipes + "e", false),
+    (equal_pipes + "24.195\r", false),
+    (equal_pipes + "24.2\r", true),
+    ("12\r22\r3.5\r450\r", true),
+  )
+  expect screen_after(keys + each("", "u")).contains("A flat bevel") == warns
+}
+
+test "a joint that's refused has no Hollow and no warning" {
+  screen = screen_after(equal_pipes + "Bs")
+  expect says(screen, "wider than the main by 0.125 in") and Fs.files.is_empty()
+  expect not screen.contains("Hollow") and not screen.contains("flat bevel")
+}
+
 test "n and N change the number of marks" {
   expect says(screen_after("N" + right), "Mark 1 at 15°")
   expect says(screen_after("nnn" + right), "Mark 1 at 45°")
@@ -215,6 +239,16 @@ test "so does a short one" {
 test "a window that has the overall lengths has room for the widest table" {
   screen = screen_after("1100000mm\r2100000mm\r40.01\reNNNN", (60, 18))
   expect screen.contains("Circumference") and screen.contains("To cut")
+}
+
+test "a long notice leaves room for the warning and the curve" {
+  var state = State {}, session = ui.Session.new((60, each(18, 19)))
+  session.send_keys("1100000mm\r2100000mm\r31000mm\r40.01\re" + each("", "u") + right.repeat(4))
+  _ = render(edit session, edit state)
+  state.complain("Not saved: {io.error("./saddle-1.txt", :unsupported).unquoted()}")
+  screen = render(edit session, edit state).text()
+  expect says(screen, "Hollow the wall. Not saved:") and says(screen, "doesn't support that")
+  expect screen.contains("●") and screen.contains("To cut")
 }
 
 test "the measurements are the same in any window that has room for them" {
@@ -357,6 +391,7 @@ fn check_screen(screen: Str, joint: Model, selected: Size) {
   unit = if joint.is_metric { "millimeters" } else { "inches" }
   expect says(screen, "{joint.heading()} {unit}, {joint.count} marks")
   joint.check_values(screen)
+  joint.check_warning(screen)
 
   var reader = model.after(screen, "Mark {selected} at {joint.degrees(selected)}° Around")
   joint.check_reading(edit reader, joint.around(selected))
@@ -504,7 +539,9 @@ test "in every small window, a measurement is shown whole or not at all" {
   }
 }
 
-test "whatever a window shows of the table and the overall lengths is the model's" (seed: u64) {
+test "whatever a window shows of the table, the overall lengths and the warning is the model's" (
+  seed: u64,
+) {
   var rng = random.new(seed)
   joint = model.random_joint(seed)
   selected = rng.below(joint.count)
@@ -515,6 +552,9 @@ test "whatever a window shows of the table and the overall lengths is the model'
   if screen.contains("Circumference") {
     var reader = model.after(screen, "Circumference")
     joint.check_overall_lengths(edit reader)
+    joint.check_warning(screen)
+  } else {
+    expect not screen.contains("flat") and not screen.contains("the wall")
   }
 
   // The table's rows run on from its heading to the selected mark's line, or to the last mark.
@@ -594,10 +634,13 @@ test "a window leaves things out in the order that NOTES.md gives" (seed: u64) {
   for columns in [9 + rng.below(12), 20 + rng.below(80), 60] {
     for rows in 1..=16 + 300 / columns {
       session.resize((columns, rows))
-      screen = squeezed(render(edit session, edit state).text())
+      screen = squeezed(render(edit session, edit state).text()).replace("Hollowthewall", "")
 
       // Each part is only there if the next one is too.
-      parts = ["Circumference", "MarkAroundTocut", "●", "Hollow", "Grind", "Linetocut", "Around"]
+      parts = [
+        "flatbevel", "Circumference", "MarkAroundTocut", "●", "Hollow", "Grind", "Linetocut",
+        "Around",
+      ]
       for at in 1..parts.size {
         expect screen.contains(parts[at]) or not screen.contains(parts[at - 1])
       }

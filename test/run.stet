@@ -35,6 +35,7 @@ fn main() {
   // The largest pipes, at the shallowest angle and with the most marks.
   terminal.add("ue1100000\r2100000\r40.01\rNNNNs".bytes)
   wait_for(terminal, edit screen, "Saved the table as saddle-1.txt.")
+  wait_for(terminal, edit screen, "A flat bevel would hold the branch 895868.2 mm off the main.")
   rows = io.read_text("saddle-1.txt").lines().map(line => line.words().list().join(" "))
 
   // For equal pipes, the far side is the diameter over the angle's tangent from the line.
