@@ -1,10 +1,7 @@
 # Notes
 
 ## Open questions
-- **Should the table say how to shape the wall between the two edges?** It gives only the edges, and the saved sheet doesn't say that the wall has to be hollowed. A flat bevel is within 0.015 in for the smaller branches that were tried. But with equal pipes and the outside edge fitted, it holds the branch off the main, against rule 1: by 0.26 in for 4.5 in pipes with a 0.237 in wall at 90°, and by 0.37 in at 45°. The sheet could warn of that, or gain a column for the middle of the wall.
-- **Is a branch that's wider than the main allowed if its bore is narrower?** The inside edge could still touch the main. SPEC.md names a wider branch as a joint that can't be made, so it's refused for both edges. Equal diameters are allowed.
-- **Where does the reference line go?** SPEC.md doesn't say. It touches the cut at the throat, which is the branch's shortest side, so every distance is measured toward the end that's being cut.
-- **May the branch be off center?** SPEC.md gives no offset, so the two pipes' center lines always meet.
+None.
 
 ## Rules that must always hold
 1. If I cut to the marks, the edge that I chose touches the main pipe all the way around.
@@ -14,19 +11,27 @@
 5. The screen and the saved table always say which edge is being fitted.
 6. A number that I read is the nearest one that the table's rounding allows.
 7. Saving never replaces a file, and never says that it saved when it didn't.
+8. If I cut, grind and hollow as the sheet says, no part of the wall at any mark holds my chosen edge off the main, and Hollow is no more than that takes.
+9. The screen and the sheet give the same Hollow, and switching units never makes the warning come or go.
 
 ## Other rules
 - It starts with a 2.375 in branch whose wall is 0.154 in, on a 4.5 in main at 60°, with the inside edge fitted and 16 marks. Nothing is remembered between runs.
 - A size can be from 0 to 100 m, and the angle from 0° to 180°. A nudge or a typed value outside that is refused, and the value stays as it was.
 - An angle above 90° gives the same table as 180° minus that angle.
-- A wall of zero is refused for both edges.
+- A wall of zero is refused for both edges. So is a branch that's wider than the main, whatever its bore. Equal diameters are allowed.
+- The two pipes' center lines meet.
+- The reference line touches the cut at the throat, so every distance is measured toward the end that's being cut.
 - A nudge adds or subtracts exactly one step, in the unit that's shown, and doesn't move to a round number.
 - Coarse steps are 1/8 in or 5 mm for a diameter, 0.01 in or 0.5 mm for the wall, and 5°. Fine steps are 0.005 in or 0.1 mm, 0.001 in or 0.05 mm, and 0.5°.
 - A typed length is kept to the nearest nanometer, and a typed angle to the nearest 0.01°. A decimal comma is refused.
 - A size is shown to four places at most, with ~ in front if that rounds it. The exact size is what's used.
 - Measurements are rounded to the nearest 0.001 in, 1/32 in or 0.1 mm, and a tie goes up. "Line to pipe end" is always rounded up, and covers the cut between the marks too.
 - There are 8, 12, 16, 24, 36, 48 or 72 marks. Changing the count selects the nearest new mark, or the later of two that are as near.
-- "Grind" is measured along the branch, at the other edge. The wall between the two edges has to follow the main's curve, and isn't in the table.
+- "Grind" is measured along the branch, at the other edge.
+- "Hollow" is the most by which any point of the wall at a mark is still too long to clear the main, measured along the branch. That's once the wall is cut square, and beveled flat from the fitted edge to the exact Grind. It's never negative, and it's given for either edge.
+- The screen gives Hollow for the selected mark, after Grind, and not in the table beside the curve. It's the saved table's last column, with no tape fraction.
+- When the largest Hollow in the table is 1/32 in (0.79375 mm) or more before rounding, the screen and the sheet warn of it, whichever mark is selected. Only the marks count, so changing their number can make the warning come or go.
 - The saved table also gives the distance along the branch from the reference line to where the center lines cross.
-- The curve is stretched to fit the window, so it isn't to scale. A small window leaves out the list of keys and the overall lengths, then the table, and then the curve. After those it leaves out the selected mark's measurements, last first, and never shows part of one.
+- The curve is stretched to fit the window, so it isn't to scale. A small window leaves out the list of keys, the overall lengths and the warning, then the table, and then the curve. After those it leaves out the selected mark's measurements, last first, starting with Hollow. It never shows part of a measurement or of the warning.
+- The table beside the curve scrolls to the selected mark if it's short of rows. At 80 by 24 with the warning, it shows 15 marks at a time.
 - The edge, a prompt, a notice such as "Not saved" and a refusal's reason get their rows first, in that order. One is cut short only if the window can't hold it with those before it. The values that are set come next, each whole or not at all.
