@@ -8,11 +8,13 @@ None.
 2. Switching units never changes my joint, however often I do it. Only changing a value does, and then only that value.
 3. The size of the window never changes a measurement.
 4. I get no measurements for a joint that can't be made, on the screen or in a file, and I'm told why. Every other joint gets its table.
-5. The screen and the saved table always say which edge is being fitted.
+5. The screen, the saved table and every page of a template always say which edge is being fitted.
 6. A number that I read is the nearest one that the table's rounding allows.
 7. Saving never replaces a file, and never says that it saved when it didn't.
 8. If I cut, grind and hollow as the sheet says, no part of the wall at any mark holds my chosen edge off the main, and Hollow is no more than that takes.
 9. The screen and the sheet give the same Hollow, and switching units never makes the warning come or go.
+10. Printed at 100% and joined, the template's cut is within 0.1 mm of the true cut all the way around, with nothing missing or doubled.
+11. The window, the unit, the selected mark and the number of marks never change the cut that a template draws, or how it's split.
 
 ## Other rules
 - It starts with a 2.375 in branch whose wall is 0.154 in, on a 4.5 in main at 60°, with the inside edge fitted and 16 marks. Nothing is remembered between runs.
@@ -35,3 +37,12 @@ None.
 - The curve is stretched to fit the window, so it isn't to scale. A small window leaves out the list of keys, the overall lengths and the warning, then the table, and then the curve. After those it leaves out the selected mark's measurements, last first, starting with Hollow. It never shows part of a measurement or of the warning.
 - The table beside the curve scrolls to the selected mark if it's short of rows. At 80 by 24 with the warning, it shows 15 marks at a time.
 - The edge, a prompt, a notice such as "Not saved" and a refusal's reason get their rows first, in that order. One is cut short only if the window can't hold it with those before it. The values that are set come next, each whole or not at all.
+- A template's pages are landscape, on Letter when inches are shown and on A4 for millimeters. Nothing is printed within 10 mm of the paper's edge.
+- Templates and tables are numbered separately, each from the first number that's free.
+- The template's strip is the outside of the branch, from mark 0 around to mark 0, with no allowance for the paper's thickness. Its height is a 25 mm band behind the reference line, plus the cut's greatest depth. The cut is its heaviest line.
+- The strip is split into the fewest equal pieces that are at most 250 mm around by 150 mm along the branch. Each has a page and a thin border, even if the cut doesn't cross it. Row 1 has the band, column 1 starts at mark 0, and the pages go through row 1 first.
+- Outside its border, a piece's page gives the edge, the four values, its row and column, and a check bar each way, of 4 in on Letter or 100 mm on A4.
+- Each mark has a thin line from the back of the band to the cut. One that falls on a join is on both pieces' borders.
+- A mark's number is in the band, just right of its line, or just left if the piece ends too soon. Numbers that would run together are left out, and those marks' lines are gray.
+- The band says "KEEP THIS SIDE" on each of its pieces. On a narrow strip the words shrink, and then turn to run up the band. A strip under 3 mm around is too narrow to hold them, and one that's too narrow for a digit has no numbers.
+- After the pieces come the steps for using them, and then the whole text of the saved table. Where its rows run on to another page, their headings are repeated.
