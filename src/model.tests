@@ -49,6 +49,26 @@ pub const odd_joints: List<Model> = [
   Model { main: largest, branch: largest, wall: largest / 2 - 1, angle: 17_999, count: 8 },
 ]
 
+// Returns a joint whose template has 100 pieces or fewer. Some are nearly flat and some very steep.
+pub fn random_printable_joint(seed: u64) -> Model {
+  var rng = random.new(seed)
+  loop {
+    joint = random_joint(u64(rng.below(1_000_000_000)))
+    (rows, columns) = joint.grid()
+    if rows * columns <= 100 { return joint }
+  }
+}
+
+// The smallest, the flattest, the longest and the tallest templates, and one whose cut very nearly
+// has corners.
+pub const odd_printable_joints: List<Model> = [
+  Model { main: 3, branch: 3, wall: 1, angle: 1 },
+  Model { main: largest, branch: 300_000, wall: 1, angle: 9000 },
+  Model { main: largest, branch: 3_900_000_000, wall: 1, angle: 9000, count: 72 },
+  Model { main: 2_160_000, branch: 2_160_000, wall: 1, angle: 17_999, count: 72 },
+  Model { main: 400_001_000, branch: 400_000_000, wall: 1, angle: 2000, count: 8 },
+]
+
 // A place in the wall is a share of the way across it, from the fitted edge to the other one.
 const fitted = 0.0
 const other = 1.0
@@ -117,6 +137,42 @@ pub fn Model.greatest_depth(self) -> F64 {
   }
 
   @depth_at(best)
+}
+
+// The template's width and height, in millimeters.
+pub fn Model.strip(self) -> (F64, F64) { (@circumference() / 1e6, 25.0 + @greatest_depth() / 1e6) }
+
+// Returns the template's rows and columns. A strip that's over by less than a nanometer isn't over.
+pub fn Model.grid(self) -> (Int, Int) {
+  (width, height) = @strip()
+  [rows, columns] = [(height - 5e-7) / 150.0, (width - 5e-7) / 250.0].map(parts => {
+    parts.ceil().to_int() else panic("it's finite")
+  }) else panic("there are two")
+
+  (rows, columns)
+}
+
+// Checks the lines of a template's cut, once its pieces are joined. A point is in millimeters,
+// around from mark 0 and along from the back of the band. The lines have to run end to end, once
+// around, and stay within 0.1 mm of the cut, measured along the branch.
+pub fn Model.check_cut(self, lines: [List<(F64, F64)>]) {
+  (width, _) = @strip()
+  var last = (0.0, 25.0)
+  for line in lines.sorted_by(line => line[0].0 + line[line.size - 1].0) {
+    expect (line[0].0 - last.0).hypot(line[0].1 - last.1) < 0.001
+    last = line[0]
+    for (x, y) in line[1..] {
+      expect x >= last.0
+      for share in [0.3, 0.7, 1.0] {
+        depth = @depth_at((last.0 + share * (x - last.0)) / width) / 1e6
+        expect (last.1 + share * (y - last.1) - 25.0 - depth).abs() <= 0.1
+      }
+
+      last = (x, y)
+    }
+  }
+
+  expect (last.0 - width).hypot(last.1 - 25.0) < 0.001
 }
 
 pub fn Model.heading(self) -> Str {
