@@ -1,0 +1,159 @@
+// Does with a printed template what a welder would: trims its pieces, joins them and measures them.
+// It goes only by the paper and the model. Lengths are in millimeters.
+import ./model { Model }
+import ./printout { Area, Paper, Path, Spot, Words }
+
+// `paths` and `words` are what's inside the border, with their places on the joined strip.
+pub data Trimmed {
+  row: Int,
+  column: Int,
+  area: Area,
+  paths: List<Path>,
+  words: List<Words>,
+  offcut: Paper,
+}
+
+pub data Template { papers: List<Paper>, pieces: List<Trimmed> }
+
+// A PDF's numbers are rounded.
+pub fn is_near(a: F64, b: F64) -> Bool { (a - b).abs() < 0.001 }
+
+fn is_border(path: Path) -> Bool { path.spots.size == 5 and path.spots[0] == path.spots[4] }
+
+// Puts a piece where its page says that it goes.
+fn trim(paper: Paper) -> Trimmed {
+  [border] = paper.paths.filter(is_border) else panic("a piece has one border")
+  [row, column] = ["Row", "column"].map(label => {
+    var reader = model.after(paper.text(), label)
+    (reader.next().to_int() else panic("there's no {label}")) - 1
+  }) else panic("there are two")
+
+  printed = border.area()
+  (width, height) = (printed.right - printed.left, printed.top - printed.bottom)
+  (left, bottom) = (F64(column) * width, F64(row) * height)
+  shift = Spot { x: left - printed.left, y: bottom - printed.bottom }
+  var piece = Trimmed {
+    row,
+    column,
+    area: Area { left, bottom, right: left + width, top: bottom + height },
+    paths: [],
+    words: [],
+    offcut: Paper { ..paper, paths: [], words: [] },
+  }
+
+  for path in paper.paths.filter(path => not is_border(path)) {
+    if printed.grown(0.001).holds(path.area()) {
+      piece.paths.push(Path { ..path, spots: path.spots.map(spot => moved(spot, shift)) })
+    } else {
+      expect not printed.grown(1.0).overlaps(path.area())
+      piece.offcut.paths.push(path)
+    }
+  }
+
+  for words in paper.words {
+    if printed.overlaps(words.area()) {
+      piece.words.push(Words { ..words, at: moved(words.at, shift) })
+    } else {
+      piece.offcut.words.push(words)
+    }
+  }
+
+  expect border.width <= 0.2
+  piece
+}
+
+fn moved(spot: Spot, by: Spot) -> Spot { Spot { x: spot.x + by.x, y: spot.y + by.y } }
+
+pub fn Template.new(file: Str) -> Template {
+  papers = printout.read(file)
+  Template { papers, pieces: papers.filter(paper => paper.paths.any(is_border)).map(trim) }
+}
+
+// Returns the heaviest lines.
+pub fn Template.cut(self) -> List<List<(F64, F64)>> {
+  widths = @papers.flat_map(paper => paper.paths.map(path => path.width))
+  heaviest = widths.max() else panic("nothing is drawn")
+  @pieces
+    .flat_map(piece => piece.paths.filter(path => path.width == heaviest))
+    .map(path => path.spots.map(spot => (spot.x, spot.y)))
+}
+
+// Measures from the reference line to the cut, this far around.
+pub fn Template.depth_at(self, x: F64) -> F64 {
+  for line in @cut() {
+    for at in 1..line.size {
+      (from, to) = (line[at - 1], line[at])
+      if from.0 < to.0 and from.0 - 1e-4 <= x <= to.0 + 1e-4 {
+        return from.1 + (to.1 - from.1) * (x - from.0) / (to.0 - from.0) - 25.0
+      }
+    }
+  }
+
+  panic("there's no cut at {x}")
+}
+
+// Says how many pieces there are and how large, as in "2 of 179.5 by 127.3".
+pub fn Template.summary(self) -> Text {
+  Area { right, top, .. } = @pieces[0].area
+  "{@pieces.size} of {right.to_fixed(1)} by {top.to_fixed(1)}"
+}
+
+// Checks all that's promised of a template.
+pub fn Template.check(self, joint: Model) {
+  for paper in @papers { check_paper(paper, joint) }
+
+  ((rows, columns), (width, height)) = (joint.grid(), joint.strip())
+  expect @pieces.size == rows * columns
+  for page, piece in @pieces {
+    place = "Row {page / columns + 1} of {rows}, column {page % columns + 1} of {columns}"
+    expect @papers[page].text().lines().has(place)
+    expect is_near(piece.area.right - piece.area.left, width / F64(columns))
+    expect is_near(piece.area.top - piece.area.bottom, height / F64(rows))
+    expect piece.offcut.text().contains(place) and piece.offcut.text().contains(joint.heading())
+    joint.check_values(piece.offcut.text())
+    check_bars(piece.offcut, joint)
+
+    reference = piece.paths.any(path => {
+      path.width < 0.5 and path.joins(piece.area.left, 25.0, piece.area.right, 25.0)
+    })
+
+    if piece.row == 0 { expect reference }
+  }
+
+  joint.check_cut(@cut())
+}
+
+fn Path.joins(self, x: F64, y: F64, to_x: F64, to_y: F64) -> Bool {
+  [from, to] = @spots else return false
+  is_near(from.x, x) and is_near(from.y, y) and is_near(to.x, to_x) and is_near(to.y, to_y)
+}
+
+fn check_paper(paper: Paper, joint: Model) {
+  (width, height) = if joint.is_metric { (297.0, 210.0) } else { (11.0 * 25.4, 8.5 * 25.4) }
+  expect is_near(paper.width, width) and is_near(paper.height, height)
+  expect paper.text().lines().has(joint.heading())
+  expect not paper.text().contains(Model { fits_inside: not joint.fits_inside }.heading())
+
+  printable = Area { left: 0.0, bottom: 0.0, right: width, top: height }.grown(-10.0)
+  for path in paper.paths { expect printable.holds(path.area().grown(path.width / 2.0)) }
+
+  areas = paper.words.map(words => words.area())
+  for at, area in areas {
+    expect printable.holds(area) and not areas[..at].any(other => other.overlaps(area))
+  }
+}
+
+fn check_bars(offcut: Paper, joint: Model) {
+  (length, name) = if joint.is_metric { (100.0, " 100 mm ") } else { (101.6, " 4 in ") }
+  for runs_up in [false, true] {
+    (across, up) = if runs_up { (0.0, length) } else { (length, 0.0) }
+    bar = offcut.paths.first_where(path => {
+      Spot { x, y } = path.spots[0]
+      path.joins(x, y, x + across, y + up)
+    }) else panic("a bar is missing")
+
+    expect offcut.words.any(words => {
+      words.text.contains(name) and bar.area().grown(6.0).holds(words.area())
+    })
+  }
+}

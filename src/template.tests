@@ -1,0 +1,96 @@
+import ./bench { Template }
+import ./model { Model }
+import ./strip { cut_for }
+
+fn template_for(joint: Model) -> Template {
+  unit: Unit = if joint.is_metric { :millimeters } else { :inches }
+  Template(document(cut_for(joint), unit) catch _ { panic("it's too large") })
+}
+
+// Returns the template, once it's been checked against the model.
+fn checked(joint: Model) -> Template {
+  template = template_for(joint)
+  template.check(joint)
+  template
+}
+
+test "all that's on the paper is the model's" (seed: u64) {
+  _ = checked(model.random_printable_joint(seed))
+}
+
+test "so it is for the oddest joints" {
+  _ = checked(Model {
+    ..each(model.odd_printable_joints),
+    fits_inside: each(true, false),
+    is_metric: each(true, false),
+  })
+}
+
+// Sizes are in thousandths of an inch.
+fn pipes(main: Int, branch: Int, wall: Int, degrees: Int) -> Model {
+  Model { main: main * 25_400, branch: branch * 25_400, wall: wall * 25_400, angle: degrees * 100 }
+}
+
+// Measures the depth at each of these shares of the way around.
+fn depths(template: Template, joint: Model, turns: [F64], places: Size = 1) -> Text {
+  turns.map(turn => template.depth_at(turn * joint.strip().0).abs().to_fixed(places)).join(" ")
+}
+
+test "the joint that the program starts with takes one piece, on either paper" {
+  joint = Model { is_metric: each(false, true) }
+  template = checked(joint)
+  expect template.summary() == "1 of 189.5 by 55.3"
+  expect template.papers[0].text().contains("Row 1 of 1, column 1 of 1")
+  expect depths(template, joint, [0.0, 0.25, 0.5, 1.0]) == "0.0 22.5 30.3 0.0"
+}
+
+test "the cut is for the edge that's fitted" {
+  joint = Model { fits_inside: false }
+  template = checked(joint)
+  expect template.summary() == "1 of 189.5 by 59.9" and depths(template, joint, [0.25]) == "27.4"
+  expect template.papers.all(paper => paper.text().contains("OUTSIDE edge fitted"))
+}
+
+test "the cut is the true curve between the marks too" {
+  joint = Model { ..pipes(6625, 4500, 237, 45), count: each(8, 72) }
+  template = checked(joint)
+  expect template.summary() == "2 of 179.5 by 127.3"
+  expect depths(template, joint, [0.5, 1.0 / 8.0, 1.0 / 16.0]) == "102.3 26.5 7.2"
+}
+
+test "equal pipes come to a sharp point" {
+  joint = Model { ..pipes(4500, 4500, 237, 90), fits_inside: false }
+  (point, aside) = (each(0.25, 0.75), 1.0 / joint.strip().0)
+  expect depths(checked(joint), joint, [point - aside, point, point + aside], 2)
+    == "56.15 57.15 56.15"
+}
+
+test "a large joint takes several rows" {
+  joint = pipes(12_750, 12_750, 375, 45)
+  template = checked(joint)
+  expect template.summary() == "15 of 203.5 by 117.2"
+  expect template.papers[6].text().contains("Row 2 of 3, column 2 of 5")
+  expect depths(template, joint, [0.2, 0.4]) == "232.2 313.9"
+}
+
+test "a strip is split as soon as it's over 250 mm" {
+  (branch, pieces) = each((79_500_000, "1 of 249.8 "), (79_600_000, "2 of 125.0 "))
+  joint = Model { branch, wall: 3_000_000, angle: 9000, is_metric: true }
+  expect checked(joint).summary().starts_with(pieces)
+}
+
+test "the largest piece fits on either paper" {
+  joint = Model { main: 318_309_886, branch: 318_309_886, wall: 3_710_000, angle: 9000 }
+  expect checked(Model { ..joint, is_metric: each(false, true) }).summary() == "4 of 250.0 by 150.0"
+}
+
+test "100 pieces are printed, and 112 aren't" {
+  template = checked(pipes(62_000, 62_000, 500, 90))
+  expect template.papers[99].text().contains("Row 5 of 5, column 20 of 20")
+  _ = document(cut_for(pipes(48_000, 48_000, 500, 60)), :inches) catch e {
+    expect e.count == 112
+    return
+  }
+
+  panic("it wasn't refused")
+}
