@@ -118,9 +118,58 @@ pub fn Template.check(self, joint: Model) {
     })
 
     if piece.row == 0 { expect reference }
+    check_mark_lines(piece, joint)
+    check_band(piece, joint)
   }
 
   joint.check_cut(@cut())
+  @check_numbers(joint)
+}
+
+// Each mark's line has to cross the piece as far as the cut, and there may be no other thin line.
+fn check_mark_lines(piece: Trimmed, joint: Model) {
+  Area { left, bottom, right, top } = piece.area
+  var lines = piece.paths.filter(path => path.width <= 0.2)
+  for mark in 0..=joint.count {
+    x = joint.around(mark) / 1e6
+    if x < left - 0.001 or x > right + 0.001 { continue }
+
+    end = min(25.0 + joint.depth(mark) / 1e6, top)
+    if lines.find_where(line => line.joins(x, bottom, x, end)) is some(at) {
+      _ = lines.remove(at)
+    } else {
+      expect end < bottom + 0.001
+    }
+  }
+
+  expect lines.is_empty()
+}
+
+fn check_band(piece: Trimmed, joint: Model) {
+  expect piece.words.count(words => words.text == "KEEP THIS SIDE") == Int(piece.row == 0)
+  band = Area { ..piece.area, top: 25.0 }
+  if joint.strip().0 >= 3.0 { expect piece.words.all(words => band.holds(words.area())) }
+}
+
+// Each number has to be beside its own line and clear of the next, on the joined strip. One may
+// only be left out if another is near.
+fn Template.check_numbers(self, joint: Model) {
+  numbers = @pieces.flat_map(piece => piece.words.filter(words => words.text != "KEEP THIS SIDE"))
+  var beside_a_line = 0
+  for mark in 0..=joint.count {
+    x = joint.around(mark) / 1e6
+    gaps = numbers.map(words => (words.text, max(words.area().left - x, x - words.area().right)))
+    if gaps.any(((text, gap)) => text == "{mark % joint.count}" and is_near(gap, 0.4)) {
+      beside_a_line += 1
+    } else if joint.strip().0 >= 4.0 {
+      expect gaps.any(((_, gap)) => gap < 5.5)
+    }
+  }
+
+  expect beside_a_line == numbers.size
+  for at in 1..numbers.size {
+    expect numbers[at].area().left - numbers[at - 1].area().right > 1.4
+  }
 }
 
 fn Path.joins(self, x: F64, y: F64, to_x: F64, to_y: F64) -> Bool {

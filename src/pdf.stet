@@ -20,6 +20,17 @@ const first_page_object = 5
 
 pub fn text_width(text: Str, size: F64) -> F64 { 0.6 * size * F64(text.char_count()) }
 
+// Draws all of `other` on this page, with its bottom left corner at `corner`.
+pub fn Page.add(edit self, other: Page, corner: Point) {
+  @strokes += other.strokes.map(stroke => {
+    Stroke { ..stroke, points: stroke.points.map(point => point.moved(corner)) }
+  })
+
+  @labels += other.labels.map(label => Label { ..label, at: label.at.moved(corner) })
+}
+
+fn Point.moved(self, by: Point) -> Point { Point { x: @x + by.x, y: @y + by.y } }
+
 // Returns the whole file, which is all ASCII.
 pub fn document(width: F64, height: F64, pages: [Page]) -> Text {
   references = List.filled_by(pages.size, at => "{first_page_object + 2 * at} 0 R")

@@ -1,5 +1,7 @@
 // The page for one piece of the template. Lengths are in millimeters.
+import ./band
 import ./field { Field }
+import ./marks { Mark }
 import ./paper { Paper, below_heading, margin }
 import ./pdf { Label, Page, Point, Stroke }
 import ./strip { Piece, Strip, height_at }
@@ -12,29 +14,29 @@ const cut_width = 0.6
 const guide_width = 0.3
 const border_width = 0.15
 
-pub fn draw(strip: Strip, piece: Piece, unit: Unit) -> Page {
+pub fn draw(strip: Strip, piece: Piece, marks: [Mark], unit: Unit) -> Page {
   row = "Row {piece.row + 1} of {strip.grid.rows}"
   column = "column {piece.column + 1} of {strip.grid.columns}"
   var page = paper.headed_page(strip.cut.edge, "{row}, {column}")
   page.labels.push(values(strip, unit))
   add_check_bars(edit page, paper.for_unit(unit))
-
-  (width, height) = (strip.piece_width, strip.piece_height)
-  border = [(0.0, 0.0), (width, 0.0), (width, height), (0.0, height), (0.0, 0.0)]
-  page.strokes.push(line(border.map(((x, y)) => on_piece(x, y)), border_width))
-  if piece.row == 0 {
-    reference = [on_piece(0.0, height_at(0)), on_piece(width, height_at(0))]
-    page.strokes.push(line(reference, guide_width))
-  }
-
-  for points in piece.cut {
-    page.strokes.push(line(points.map(point => on_piece(point.x, point.y)), cut_width))
-  }
-
+  page.add(band.draw(strip, piece, marks), corner)
+  page.add(outline(strip, piece), corner)
   page
 }
 
-fn on_piece(x: F64, y: F64) -> Point { Point { x: corner.x + x, y: corner.y + y } }
+// Returns the border, the reference line and the cut.
+fn outline(strip: Strip, piece: Piece) -> Page {
+  (width, height) = (strip.piece_width, strip.piece_height)
+  border = [(0.0, 0.0), (width, 0.0), (width, height), (0.0, height), (0.0, 0.0)]
+  var strokes: List<Stroke> = [line(border.map(((x, y)) => Point { x, y }), border_width)]
+  if piece.row == 0 {
+    strokes.push(line([0.0, width].map(x => Point { x, y: height_at(0) }), guide_width))
+  }
+
+  Page { strokes: strokes + piece.cut.map(points => line(points, cut_width)) }
+}
+
 fn line(points: [Point], width: F64) -> Stroke { Stroke { points, width } }
 
 fn values(strip: Strip, unit: Unit) -> Label {

@@ -1,5 +1,6 @@
 // The full-size template, to print and wrap around the branch.
 import ./cut { Cut }
+import ./marks { MarkCount }
 import ./paper
 import ./pdf
 import ./piece_page
@@ -7,8 +8,9 @@ import ./strip { Strip }
 import ./units { Unit }
 
 // Returns the whole PDF, or fails if it would take too many pieces.
-pub fn document(cut: Cut, unit: Unit) -> Text {
+pub fn document(cut: Cut, count: MarkCount, unit: Unit) -> Text {
   strip = Strip(cut)
-  pages = strip.pieces().map(piece => piece_page.draw(strip, piece, unit))
+  measured = marks.measure(cut, count)
+  pages = strip.pieces().map(piece => piece_page.draw(strip, piece, measured, unit))
   pdf.document(paper.for_unit(unit).width, paper.for_unit(unit).height, pages)
 }

@@ -4,7 +4,7 @@ import ./strip { cut_for }
 
 fn template_for(joint: Model) -> Template {
   unit: Unit = if joint.is_metric { :millimeters } else { :inches }
-  Template(document(cut_for(joint), unit) catch _ { panic("it's too large") })
+  Template(document(cut_for(joint), joint.count, unit) catch _ { panic("it's too large") })
 }
 
 // Returns the template, once it's been checked against the model.
@@ -87,10 +87,35 @@ test "the largest piece fits on either paper" {
 test "100 pieces are printed, and 112 aren't" {
   template = checked(pipes(62_000, 62_000, 500, 90))
   expect template.papers[99].text().contains("Row 5 of 5, column 20 of 20")
-  _ = document(cut_for(pipes(48_000, 48_000, 500, 60)), :inches) catch e {
+  _ = document(cut_for(pipes(48_000, 48_000, 500, 60)), 16, :inches) catch e {
     expect e.count == 112
     return
   }
 
   panic("it wasn't refused")
+}
+
+fn numbers(joint: Model) -> Text {
+  words = checked(joint).pieces.flat_map(piece => piece.words.map(words => words.text))
+  words.filter(text => text != "KEEP THIS SIDE").join(" ")
+}
+
+test "every mark is numbered once where there's room, and mark 0 at both ends" {
+  expect numbers(Model {}) == "0 1 2 3 4 5 6 7 8 9 10 11 12 13 14 15 0"
+  expect numbers(Model { ..pipes(6625, 4500, 237, 45), count: 8 }) == "0 1 2 3 4 5 6 7 0"
+}
+
+test "numbers that would run together are left out" {
+  expect numbers(Model { count: 72 }).starts_with("0 2 4 6 8 10 12 14 ")
+  expect numbers(pipes(1000, 250, 35, 90)) == "0 3 6 9 0"  // 12 would touch the last 0.
+}
+
+test "the unit and the number of marks change neither the cut nor its pieces" (seed: u64) {
+  joint = model.random_printable_joint(seed)
+  count = model.counts.filter(count => count != joint.count)[Int(seed % 6)]
+  [one, other] = [joint, Model { ..joint, count, is_metric: not joint.is_metric }].map(template_for)
+    else panic("there are two")
+
+  expect one.cut() == other.cut()
+  expect one.pieces.map(piece => piece.area) == other.pieces.map(piece => piece.area)
 }
