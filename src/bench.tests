@@ -98,6 +98,24 @@ pub fn Template.summary(self) -> Text {
   "{@pieces.size} of {right.to_fixed(1)} by {top.to_fixed(1)}"
 }
 
+// Returns the steps for the template, and the sheet after them. Each later page has to repeat the
+// table's headings, and every line has to start at the same place, in type of one size.
+pub fn Template.last_text(self) -> (Text, Text) {
+  var lines = List<Text>()
+  for page, paper in @papers[@pieces.size..] {
+    body = paper.words.filter(words => words.font == "Courier").sorted_by(words => -words.at.y)
+    expect body.all(words => is_near(words.at.x, 11.0) and is_near(words.size, 3.4))
+    if page > 0 {
+      expect body[0].text.starts_with("Mark  Degrees") and lines.has(body[0].text)
+    }
+
+    lines += body[min(page, 1)..].map(words => words.text)
+  }
+
+  start = lines.find_where(line => line.starts_with("Pipe saddle")) else panic("there's no sheet")
+  (lines[..start].join("\n"), lines[start..].join("\n") + "\n")
+}
+
 // Checks all that's promised of a template.
 pub fn Template.check(self, joint: Model) {
   for paper in @papers { check_paper(paper, joint) }
@@ -124,6 +142,7 @@ pub fn Template.check(self, joint: Model) {
 
   joint.check_cut(@cut())
   @check_numbers(joint)
+  joint.check_sheet(@last_text().1)
 }
 
 // Each mark's line has to cross the piece as far as the cut, and there may be no other thin line.

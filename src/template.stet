@@ -1,5 +1,6 @@
 // The full-size template, to print and wrap around the branch.
 import ./cut { Cut }
+import ./last_pages
 import ./marks { MarkCount }
 import ./paper
 import ./pdf
@@ -11,6 +12,7 @@ import ./units { Unit }
 pub fn document(cut: Cut, count: MarkCount, unit: Unit) -> Text {
   strip = Strip(cut)
   measured = marks.measure(cut, count)
-  pages = strip.pieces().map(piece => piece_page.draw(strip, piece, measured, unit))
+  pieces = strip.pieces().map(piece => piece_page.draw(strip, piece, measured, unit))
+  pages = pieces + last_pages.draw(cut, count, unit)
   pdf.document(paper.for_unit(unit).width, paper.for_unit(unit).height, pages)
 }

@@ -1,10 +1,14 @@
 import ./bench { Template }
 import ./model { Model }
+import ./sheet
 import ./strip { cut_for }
 
 fn template_for(joint: Model) -> Template {
   unit: Unit = if joint.is_metric { :millimeters } else { :inches }
-  Template(document(cut_for(joint), joint.count, unit) catch _ { panic("it's too large") })
+  file = document(cut_for(joint), joint.count, unit) catch _ { panic("it's too large") }
+  template = Template(file)
+  expect template.last_text().1 == sheet.bench_sheet(cut_for(joint), joint.count, unit)
+  template
 }
 
 // Returns the template, once it's been checked against the model.
@@ -118,4 +122,30 @@ test "the unit and the number of marks change neither the cut nor its pieces" (s
 
   expect one.cut() == other.cut()
   expect one.pieces.map(piece => piece.area) == other.pieces.map(piece => piece.area)
+}
+
+test "the last pages say how to use the pieces, before the sheet" {
+  (is_metric, bar) = each((false, "4 in"), (true, "100 mm"))
+  (steps, _) = checked(Model { is_metric }).last_text()
+  expect steps.contains("Both bars on each piece's page must measure {bar},")
+  expect steps.lines().filter_map(line => line.first_bytes(6).words().first()).join(" ")
+    == "Check Join Wrap Trace"
+}
+
+test "they have the warning" {
+  (_, text) = checked(Model { ..pipes(4500, 4500, 237, 90), fits_inside: false }).last_text()
+  expect text.contains("A flat bevel would hold the branch 0.262 in off the main.")
+}
+
+test "they run on for as long as the table does" {
+  (count, pages) = each((8, 1), (16, 1), (24, 2), (48, 2), (72, 3))
+  template = checked(Model { ..pipes(6625, 4500, 237, 45), count })
+  expect template.papers.size == 2 + pages
+  expect template.last_text().1.lines().last()?.words().first() == "{count - 1}"
+}
+
+test "the widest table fits across the page" {
+  // The bore is so small that the cut is shallow, though Grind is kilometers long.
+  joint = Model { main: 100_000_000_000, branch: 7_900_000_000, wall: 3_949_990_000, angle: 1 }
+  _ = checked(Model { ..joint, count: 72, is_metric: each(false, true) })
 }

@@ -1,0 +1,48 @@
+// The pages after a template's pieces: how to use them, and then the table of marks. Lengths are in
+// millimeters.
+import ./cut { Cut }
+import ./marks { MarkCount }
+import ./paper { Paper, below_heading, margin }
+import ./pdf { Label, Page, Point }
+import ./sheet
+import ./units { Unit }
+
+// At this size a line can have 126 characters, and the widest table has about 100.
+const text_size = 3.4
+const line_spacing = 3.7
+const lines_per_page = 48
+
+pub fn draw(cut: Cut, count: MarkCount, unit: Unit) -> List<Page> {
+  text = "{steps(paper.for_unit(unit))}\n\n{sheet.bench_sheet(cut, count, unit)}"
+  lines = text.lines()
+
+  // Only the table's rows run on to a later page, so each of those starts with their headings.
+  headings = lines[lines.size - count - 1]
+  var pages: List<Page> = [page_of(cut, lines.first_items(lines_per_page))]
+  for rows in lines[min(lines_per_page, lines.size)..].chunks(lines_per_page - 1) {
+    pages.push(page_of(cut, [headings] + rows))
+  }
+
+  pages
+}
+
+fn steps(paper: Paper) -> Text {
+  """
+    Check  Print at 100%. Both bars on each piece's page must measure {paper.bar_name}, or print again.
+    Join   Trim to the borders. Butt the pieces with no overlap and tape them, with row 1 at the
+           bottom and column 1 at the left. Cut along the heavy line, and keep the side with the band.
+    Wrap   Draw the line of step 1 below. Wrap the strip print side out, with the top of the band on
+           that line, the cut toward the pipe's end, and mark 0 meeting itself at the throat.
+    Trace  Trace along the cut and tick each mark, in place of steps 2 and 3. Go on from step 4.
+    """
+}
+
+fn page_of(cut: Cut, lines: [Str]) -> Page {
+  var page = paper.headed_page(cut.edge, "Steps and table of marks")
+  for row, text in lines {
+    at = Point { x: margin, y: below_heading - 2.0 - F64(row) * line_spacing }
+    page.labels.push(Label { text, at, size: text_size })
+  }
+
+  page
+}
