@@ -6,7 +6,7 @@ limits src/main.stet
   may run nothing
   only src/saving may use files
 
-// This script reads back the table that the built program has saved.
+// This script reads back the table and the template that the built program has saved.
 limits test/run.stet
   may read .
   may run $PROGRAM *

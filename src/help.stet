@@ -22,6 +22,7 @@ pub fn page(app: App) {
     key("n N", "fewer or more marks")
     key("t", "hide or show the table")
     key("s", "save the table as a new text file in this folder")
+    key("p", "save a full-size template, to print and wrap, as a new PDF")
 
     heading("At the bench")
     ui.text(sheet.instructions(app.edge))

@@ -1,14 +1,17 @@
-// Saves a table in the working folder.
+// Saves a table or a template in the working folder.
 import io
 
-// Saves `text` as saddle-1.txt, or under the next number that's free, and returns that name.
-pub fn save(text: Str) -> Text {
+pub type Extension = txt | pdf
+
+// Saves `text` as saddle-1.txt or saddle-1.pdf, or under the next number that's free for that kind
+// of file, and returns that name.
+pub fn save(text: Str, extension: Extension) -> Text {
   claim before io.save_new(_, contents, _) { contents == text }
   claim if succeeds { io.save_new returned _ }
 
   var number = 1
   loop {
-    name = "saddle-{number}.txt"
+    name = "saddle-{number}.{extension.name}"
     number += 1
 
     // This only saves time. It's `save_new` that keeps an existing file safe.

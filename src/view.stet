@@ -7,11 +7,13 @@ import ./cut { Cut }
 import ./entry
 import ./field { Field }
 import ./help { key_style }
+import ./grid { max_pieces }
 import ./joint
 import ./layout { Line, Room, pack }
 import ./marks { Mark }
 import ./saving
 import ./sheet
+import ./template
 import ./units { Unit, degrees }
 
 const value_style = Style { bold: true }
@@ -120,6 +122,7 @@ fn handle_keys(edit state: State) {
   if ui.is_pressed(:char('t')) { state.shows_table = not state.shows_table }
   if ui.is_pressed(:char('?')) { state.shows_help = true }
   if ui.is_pressed(:char('s')) { state.save() }
+  if ui.is_pressed(:char('p')) { state.save_template() }
   if ui.is_pressed(:char('q')) { ui.quit() }
 }
 
@@ -143,8 +146,9 @@ fn State.submit(edit self, prompt: Prompt) {
 
 fn State.save(edit self) {
   // What's saved is the sheet for the joint that's set, and it's saved whenever there is one.
-  claim before saving.save(text) {
-    (old @app).cut() returns cut
+  claim before saving.save(text, extension) {
+    extension is :txt
+      and (old @app).cut() returns cut
       and text == sheet.bench_sheet(cut, old @app.mark_count, old @app.unit)
   }
 
@@ -153,7 +157,7 @@ fn State.save(edit self) {
   // The notice says what happened, and the joint stays as it was.
   claim @notice is some(notice)
     and if saving.save returned _ {
-      any saving.save(_) returned name { notice.text == "Saved the table as {name}." }
+      any saving.save(_, _) returned name { notice.text == "Saved the table as {name}." }
     } else {
       notice.text.starts_with("Not saved: ")
     }
@@ -162,8 +166,45 @@ fn State.save(edit self) {
 
   cut = @app.cut() catch _ { return @complain("Not saved: this joint can't be cut.") }
   text = sheet.bench_sheet(cut, @app.mark_count, @app.unit)
-  name = saving.save(text) catch e { return @complain("Not saved: {e.unquoted()}") }
+  name = saving.save(text, :txt) catch e { return @complain("Not saved: {e.unquoted()}") }
   @notice = Run { text: "Saved the table as {name}.", style: success_style }
+}
+
+fn State.save_template(edit self) {
+  // What's saved is the template for the joint that's set, and it's saved whenever there is one.
+  claim before saving.save(file, extension) {
+    extension is :pdf
+      and (old @app).cut() returns cut
+      and template.document(cut, old @app.mark_count, old @app.unit) returns wanted
+      and file == wanted
+  }
+
+  claim if @app.cut() returns cut and template.document(cut, @app.mark_count, @app.unit) returns _ {
+    saving.save called
+  }
+
+  // The notice says what happened, and the joint stays as it was.
+  claim @notice is some(notice)
+    and if saving.save returned _ {
+      any saving.save(_, _) returned name {
+        notice.text == "Saved the template as {name}. Print it at 100%."
+      }
+    } else {
+      notice.text.starts_with("Not saved: ")
+    }
+
+  claim identical(@app, old @app)
+
+  cut = @app.cut() catch _ { return @complain("Not saved: this joint can't be cut.") }
+  file = template.document(cut, @app.mark_count, @app.unit) catch e {
+    return @complain(
+      "Not saved: the template would take {e.count} pieces, and the most is {max_pieces}. "
+        + "Press s for the table."
+    )
+  }
+
+  name = saving.save(file, :pdf) catch e { return @complain("Not saved: {e.unquoted()}") }
+  @notice = Run { text: "Saved the template as {name}. Print it at 100%.", style: success_style }
 }
 
 fn State.explain_range(edit self, field: Field) {
@@ -337,6 +378,7 @@ fn all_keys(app: App) -> List<(Text, Text)> {
     ("n/N", "fewer/more marks"),
     ("t", "table"),
     ("s", "save"),
+    ("p", "template"),
     ("?", "help"),
     ("q", "quit"),
   ]

@@ -2,6 +2,7 @@
 import io
 import random
 import system { FakeDisk }
+import ./bench { Template }
 import ./model { Model }
 
 with Fs, Disk, FileInfo, FileControl = FakeDisk.new()
@@ -188,6 +189,79 @@ test "a save that fails says so" {
   expect says(screen_after("s"), "Not saved:") and not Fs.files.has("saddle-1.txt")
 }
 
+fn saved_template(number: Int) -> Template { Template(io.read_text("./saddle-{number}.pdf")) }
+
+test "p saves the template, on the paper for the unit" {
+  expect says(screen_after("p"), "Saved the template as saddle-1.pdf. Print it at 100%.")
+  expect says(screen_after("up"), "Saved the template as saddle-2.pdf. Print it at 100%.")
+  expect says(screen_after("us"), "Saved the table as saddle-1.txt.")
+  (letter, a4) = (saved_template(1), saved_template(2))
+  letter.check(Model {})
+  a4.check(Model { is_metric: true })
+  expect a4.cut() == letter.cut() and a4.last_text().1 == io.read_text("saddle-1.txt")
+}
+
+test "the template is for the joint that was typed" (seed: u64) {
+  joint = model.random_printable_joint(seed)
+  _ = screen_after(keys_for(joint, 0) + "p")
+  saved_template(1).check(joint)
+}
+
+test "the same template is saved from any window and any mark" (columns: u8, rows: u8, mark: u8) {
+  _ = screen_after("Maep")
+  _ = screen_after("Mae{right.repeat(mark % 16)}p", (columns, rows))
+  expect io.read_text("saddle-2.pdf") == io.read_text("saddle-1.pdf")
+}
+
+test "hiding the table changes neither the template nor the warning" {
+  for keys in ["p", "tp"] {
+    expect says(screen_after(equal_pipes + keys), "0.262 in off the main")
+  }
+
+  expect io.read_text("saddle-2.pdf") == io.read_text("saddle-1.pdf")
+}
+
+test "a template of 100 pieces is saved" {
+  expect says(screen_after("162\r262\r3.5\r490\rp"), "Saved the template as saddle-1.pdf.")
+}
+
+test "a larger one is refused, and its table can still be saved" {
+  keys = "148\r248\r3.5\rp"
+  expect says(
+    screen_after(keys),
+    "Not saved: the template would take 112 pieces, and the most is 100. Press s for the table.",
+  )
+  expect Fs.files.is_empty() and says(screen_after(keys + "s"), "Saved the table as saddle-1.txt.")
+}
+
+test "there's no template for a joint that can't be made" {
+  expect says(screen_after("24.625\rp"), "Not saved: this joint can't be cut.")
+  expect Fs.files.is_empty()
+}
+
+test "a template doesn't replace a file" {
+  Fs.files["saddle-1.pdf"] = copy "mine".bytes
+  expect says(screen_after("p"), "Saved the template as saddle-2.pdf.")
+  expect Fs.files["saddle-1.pdf"] == "mine"
+}
+
+test "a template that can't be written says so" {
+  Fs.free_bytes = each(0, 1000)
+  expect says(screen_after("p"), "Not saved:") and not Fs.files.has("saddle-1.pdf")
+}
+
+test "p does nothing in the help or a prompt" {
+  _ = screen_after(each("?p", "1p"))
+  expect Fs.files.is_empty()
+}
+
+test "the keys and the help give p, and the screen at 80 by 24 has lost nothing to it" {
+  screen = screen_after(each("", "f"))
+  expect says(screen, "t table s save p template ? help q quit")
+  expect screen.lines()[22].starts_with("←→") and screen.contains("  15   6.995   0.086")
+  expect says(screen_after("?"), "p save a full-size template, to print and wrap, as a new PDF")
+}
+
 test "? shows the keys and how to mark the pipe" {
   expect says(screen_after("?"), "Main OD smaller or larger, by 0.125 in")
   expect says(screen_after("uf?"), "Wall smaller or larger, by 0.05 mm")
@@ -195,9 +269,9 @@ test "? shows the keys and how to mark the pipe" {
   expect screen_after(each("??", "?M\x1b")) == screen_after("")
 }
 
-test "the whole help fits at 80 by 24, with what Hollow means" {
+test "the help scrolls to its end at 80 by 24, with what Hollow means" {
   expect says(
-    screen_after(each("?", "e?")),
+    screen_after(each("?", "e?") + down).replace("┃", ""),  // That's the scroll bar.
     "6. Where Hollow isn't zero, dish the wall between the edges to follow the main, by that much "
       + "at the deepest, and leave the fitted edge alone. The curve is stretched to fill the "
       + "window, so go by the numbers. Esc back ↑↓ scroll q quit",
@@ -476,9 +550,9 @@ fn nudged(value: Int, key: Str, step: Int, limit: Int) -> Int {
   if 0 <= moved <= limit { moved } else { value }
 }
 
-// The last four have to change nothing.
+// The last five have to change nothing.
 const presses: List<Text> = ["m", "M", "b", "B", "w", "W", "a", "A", "f", "e", "u", "n", "N"]
-  + [left, right, up, down, "t", "s", "?Meu?", "2\r", "4181\r\x7f\x7f\x7f\r"]
+  + [left, right, up, down, "t", "s", "p", "?Meu?", "2\r", "4181\r\x7f\x7f\x7f\r"]
 
 test "any keys, in a window that keeps changing size, do just what the model says" (seed: u64) {
   var rng = random.new(seed)
@@ -591,7 +665,7 @@ fn messages(state: State) -> List<Text> {
 // Returns the keys for any joint, made or refused, and then for any kind of notice or prompt.
 fn random_situation(edit rng: random.Rng, joint: Model) -> Text {
   faults: List<Text> = ["", "", "10\r", "20\r", "11mm\r2126.8mm\r", "30\r", "3100000mm\r", "40\r"]
-  endings: List<Text> = ["", "s", "4180\rA", "2", "260.3mm", "422.5", "1x\r", "4181\r"]
+  endings: List<Text> = ["", "s", "p", "4180\rA", "2", "260.3mm", "422.5", "1x\r", "4181\r"]
   keys_for(joint, 0) + faults[rng.below(faults.size)] + endings[rng.below(endings.size)]
 }
 
@@ -628,7 +702,7 @@ test "a window leaves things out in the order that NOTES.md gives" (seed: u64) {
   var rng = random.new(seed), state = State {}, session = ui.Session.new(large)
   odd = model.odd_joints[rng.below(model.odd_joints.size)]
   joint = [Model {}, odd, model.random_joint(seed)][rng.below(3)]
-  session.send_keys(keys_for(joint, rng.below(joint.count)) + ["", "s", "1x\r"][rng.below(3)])
+  session.send_keys(keys_for(joint, rng.below(joint.count)) + ["", "s", "p", "1x\r"][rng.below(4)])
   _ = render(edit session, edit state)
 
   for columns in [9 + rng.below(12), 20 + rng.below(80), 60] {
