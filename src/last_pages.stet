@@ -13,6 +13,8 @@ const line_spacing = 3.7
 const lines_per_page = 48
 
 pub fn draw(cut: Cut, count: MarkCount, unit: Unit) -> List<Page> {
+  claim every page in result { paper.names_edge(page, cut.edge) }
+
   text = "{steps(paper.for_unit(unit))}\n\n{sheet.bench_sheet(cut, count, unit)}"
   lines = text.lines()
 
@@ -38,6 +40,8 @@ fn steps(paper: Paper) -> Text {
 }
 
 fn page_of(cut: Cut, lines: [Str]) -> Page {
+  claim paper.names_edge(result, cut.edge)
+
   var page = paper.headed_page(cut.edge, "Steps and table of marks")
   for row, text in lines {
     at = Point { x: margin, y: below_heading - 2.0 - F64(row) * line_spacing }

@@ -19,8 +19,14 @@ pub fn for_unit(unit: Unit) -> Paper {
   if unit is :inches { :letter } else { :a4 }
 }
 
+pub spec fn names_edge(page: Page, edge: Edge) -> Bool {
+  page.labels.size > 0 and page.labels[0].text == edge.heading()
+}
+
 // Returns a page that has only its heading, which names the edge and then what the page is.
 pub fn headed_page(edge: Edge, title: Str) -> Page {
+  claim names_edge(result, edge)
+
   labels: List<Label> = [
     Label { text: edge.heading(), at: Point { x: margin, y: 195.0 }, size: 5.0, is_bold: true },
     Label { text: title, at: Point { x: 100.0, y: 195.0 }, size: 5.0, is_bold: true },

@@ -15,6 +15,8 @@ const guide_width = 0.3
 const border_width = 0.15
 
 pub fn draw(strip: Strip, piece: Piece, marks: [Mark], unit: Unit) -> Page {
+  claim paper.names_edge(result, strip.cut.edge)
+
   row = "Row {piece.row + 1} of {strip.grid.rows}"
   column = "column {piece.column + 1} of {strip.grid.columns}"
   var page = paper.headed_page(strip.cut.edge, "{row}, {column}")
