@@ -1,7 +1,7 @@
 # Notes
 
 ## Open questions
-None.
+- Should `u` change the amount while the line is set back? The amount is 1 in for inches and 25 mm for millimeters, but going from one to the other would move a template's cut by 0.4 mm and could change how it's split, against rule 11. So for now `r` picks the amount and `u` leaves the line where it is. It then reads "Line set back 25.4 mm" or "Line set back ~0.9843 in", and `r` twice makes it round again.
 
 ## Rules that must always hold
 1. If I cut to the marks, the edge that I chose touches the main pipe all the way around.
@@ -15,6 +15,8 @@ None.
 9. The screen and the sheet give the same Hollow, and switching units never makes the warning come or go.
 10. Printed at 100% and joined, the template's cut is within 0.1 mm of the true cut all the way around, with nothing missing or doubled.
 11. The window, the unit, the selected mark and the number of marks never change the cut that a template draws, or how it's split.
+12. Setting the line back never changes the shape of the cut.
+13. The screen, the sheet and the template all measure from the same line.
 
 ## Other rules
 - It starts with a 2.375 in branch whose wall is 0.154 in, on a 4.5 in main at 60°, with the inside edge fitted and 16 marks. Nothing is remembered between runs.
@@ -22,7 +24,11 @@ None.
 - An angle above 90° gives the same table as 180° minus that angle.
 - A wall of zero is refused for both edges. So is a branch that's wider than the main, whatever its bore. Equal diameters are allowed.
 - The two pipes' center lines meet.
-- The reference line touches the cut at the throat, so every distance is measured toward the end that's being cut.
+- The reference line starts where it touches the cut at the throat. Every distance is measured from it toward the end that's being cut.
+- `r` sets the line back from the throat, away from that end, by 1 in if inches are shown and 25 mm if millimeters are. `r` again returns it to the throat. Nothing else moves it, and `r` works on a joint that can't be cut too.
+- Line to cut, Line to pipe end and Line to center grow by the amount that the line is set back. Around, Grind, Hollow and the warning don't depend on it.
+- While the line is back, the screen's heading, the sheet and each piece's page say "Line set back" and the amount, written as a size is. The help doesn't. A small window shows that whole or not at all, and gives no Line to cut without it.
+- While the line is back, the curve is drawn one row clear of it, whatever the cut's size. If that leaves no row for the marks' numbers, they're left out.
 - A nudge adds or subtracts exactly one step, in the unit that's shown, and doesn't move to a round number.
 - Coarse steps are 1/8 in or 5 mm for a diameter, 0.01 in or 0.5 mm for the wall, and 5°. Fine steps are 0.005 in or 0.1 mm, 0.001 in or 0.05 mm, and 0.5°.
 - A typed length is kept to the nearest nanometer, and a typed angle to the nearest 0.01°. A decimal comma is refused.
@@ -39,9 +45,9 @@ None.
 - The edge, a prompt, a notice such as "Not saved" and a refusal's reason get their rows first, in that order. One is cut short only if the window can't hold it with those before it. The values that are set come next, each whole or not at all.
 - A template's pages are landscape, on Letter when inches are shown and on A4 for millimeters. Nothing is printed within 10 mm of the paper's edge.
 - Templates and tables are numbered separately, each from the first number that's free.
-- The template's strip is the outside of the branch, from mark 0 around to mark 0, with no allowance for the paper's thickness. Its height is a 25 mm band behind the reference line, plus the cut's greatest depth. The cut is its heaviest line.
+- The template's strip is the outside of the branch, from mark 0 around to mark 0, with no allowance for the paper's thickness. Its height is a 25 mm band behind the reference line, plus the cut's greatest distance from that line, which includes the amount that it's set back. The cut is its heaviest line.
 - The strip is split into the fewest equal pieces that are at most 250 mm around by 150 mm along the branch. Each has a page and a thin border, even if the cut doesn't cross it. Row 1 has the band, column 1 starts at mark 0, and the pages go through row 1 first.
-- Outside its border, a piece's page gives the edge, the four values, its row and column, and a check bar each way, of 4 in on Letter or 100 mm on A4.
+- Outside its border, a piece's page gives the edge, the four values, any setback, its row and column, and a check bar each way, of 4 in on Letter or 100 mm on A4.
 - Each mark has a thin line from the back of the band to the cut. One that falls on a join is on both pieces' borders.
 - A mark's number is in the band, just right of its line, or just left if the piece ends too soon. Numbers that would run together are left out, and those marks' lines are gray.
 - The band says "KEEP THIS SIDE" on each of its pieces. On a narrow strip the words shrink, and then turn to run up the band. A strip under 3 mm around is too narrow to hold them, and one that's too narrow for a digit has no numbers.
