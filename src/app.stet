@@ -4,6 +4,7 @@ import ./cut { Cut, Edge }
 import ./field { Field }
 import ./joint { Dimensions, Joint }
 import ./marks { MarkCount }
+import ./setback { Setback }
 import ./units { Unit, degree, inch }
 
 pub table Direction | sign: Int {
@@ -19,6 +20,7 @@ pub type Action =
   | switch_unit
   | switch_edge
   | switch_step
+  | switch_setback
 
 pub type OutOfRange { pub field: Field }
 
@@ -33,6 +35,7 @@ const first_dimensions = Dimensions {
 pub type App {
   pub readonly dimensions: Dimensions = first_dimensions,
   pub readonly edge: Edge = :inside,
+  pub readonly setback: Setback = 0,
   pub readonly unit: Unit = :inches,
   pub readonly has_fine_steps: Bool = false,
   pub readonly mark_count: MarkCount = 16,
@@ -106,6 +109,9 @@ pub fn App.apply(edit self, action: Action) {
     :switch_unit => @unit = @unit.other()
     :switch_edge => @edge = @edge.other()
     :switch_step => @has_fine_steps = not @has_fine_steps
+
+    // The amount is kept as a length, so that switching units can't move the line.
+    :switch_setback => @setback = if @setback == 0 { setback.for_unit(@unit) } else { 0 }
   }
 }
 
@@ -150,5 +156,5 @@ pub fn App.cut(self) -> Cut {
     result.joint.dimensions == @dimensions and result.edge == @edge
   }
 
-  Cut { joint: Joint(@dimensions), edge: @edge }
+  Cut { joint: Joint(@dimensions), edge: @edge, setback: @setback }
 }

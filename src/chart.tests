@@ -49,7 +49,8 @@ test "the curve and the marks' numbers are where the model puts them" (seed: u64
   expected = model.random_joint(seed)
   Model { main, branch, wall, angle, count, .. } = expected
   joint = Joint(Dimensions { main, branch, wall, angle })
-  cut = Cut { joint, edge: if expected.fits_inside { :inside } else { :outside } }
+  edge: cut.Edge = if expected.fits_inside { :inside } else { :outside }
+  cut = Cut { joint, edge, setback: expected.setback }
   selected = rng.below(count)
   var frame = Frame.new((24 + rng.below(100), 30))
   draw(edit frame, cut, marks.measure(cut, count), selected, :millimeters)

@@ -2,10 +2,11 @@
 //
 // A place around the branch is a `turn`, from 0 to 1. It starts at the throat, which is where the
 // branch is shortest, on the side where the pipes make an acute angle. The reference line goes
-// square around the branch through the cut's throat, and a `depth` is the distance from that line
-// to the cut, toward the end that's being cut.
+// square around the branch, through the cut's throat or set back from it, and a `depth` is the
+// distance from that line to the cut, toward the end that's being cut.
 import math { tau }
 import ./joint { Joint, straight }
+import ./setback { Setback }
 import ./units { Length, degree }
 
 pub type Edge = inside | outside
@@ -16,8 +17,9 @@ pub fn Edge.other(self) -> Edge {
 
 pub fn Edge.heading(self) -> Text { "{@name.upper_ascii()} edge fitted" }
 
-// A cut that's square through the wall, and brings `edge` against the main.
-pub data Cut { joint: Joint, edge: Edge }
+// A cut that's square through the wall, and brings `edge` against the main. It carries its
+// reference line, so that whatever shows it measures from the same one.
+pub data Cut { joint: Joint, edge: Edge, setback: Setback = 0 }
 
 fn to_length(nanometers: F64) -> Length {
   whole = nanometers.round().to_int() else panic("a joint's lengths are all finite")
@@ -52,7 +54,9 @@ fn Cut.reach_at(self, radius: F64, turn: F64) -> F64 {
   (main - drop + radius * (turn * tau).cos() * @acute_angle().cos()) / @acute_angle().sin()
 }
 
-pub fn Cut.depth(self, turn: F64) -> Length { to_length(@reach(@edge, 0.0) - @reach(@edge, turn)) }
+pub fn Cut.depth(self, turn: F64) -> Length {
+  @setback + to_length(@reach(@edge, 0.0) - @reach(@edge, turn))
+}
 
 // Returns how far back the other edge has to be ground here, so that it doesn't hit the main first.
 pub fn Cut.bevel(self, turn: F64) -> Length { to_length(@exact_bevel(turn)) }
@@ -98,4 +102,4 @@ pub fn Cut.greatest_depth(self) -> Length {
 }
 
 // Returns the distance along the branch from the reference line to where the center lines cross.
-pub fn Cut.line_to_center(self) -> Length { to_length(@reach(@edge, 0.0)) }
+pub fn Cut.line_to_center(self) -> Length { @setback + to_length(@reach(@edge, 0.0)) }

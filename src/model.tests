@@ -11,11 +11,13 @@ pub data Model {
   wall: Int = 3_911_600,
   angle: Int = 6000,
   fits_inside: Bool = true,
+  setback: Int = 0,
   is_metric: Bool = false,
   count: Int = 16,
 }
 
 pub const counts = [8, 12, 16, 24, 36, 48, 72]
+pub const setbacks = [0, 25_400_000, 25_000_000]
 const largest = 100_000_000_000
 
 // Returns a joint that can be made, on a main from 2 mm to 100 m. Equal diameters, right angles and
@@ -37,6 +39,7 @@ pub fn random_joint(seed: u64) -> Model {
     fits_inside: rng.below(2) == 0,
     is_metric: rng.below(2) == 0,
     count: counts[rng.below(counts.size)],
+    setback: setbacks[rng.below(setbacks.size)],
   }
 }
 
@@ -96,7 +99,7 @@ fn Model.contact(self, across: F64, turn: F64) -> F64 {
   clear
 }
 
-pub fn Model.line_to_center(self) -> F64 { @contact(fitted, 0.0) }
+pub fn Model.line_to_center(self) -> F64 { @contact(fitted, 0.0) + F64(@setback) }
 pub fn Model.circumference(self) -> F64 { pi * F64(@branch) }
 pub fn Model.around(self, mark: Int) -> F64 { @circumference() * @turn(mark) }
 pub fn Model.depth(self, mark: Int) -> F64 { @depth_at(@turn(mark)) }
@@ -157,7 +160,8 @@ pub fn Model.grid(self) -> (Int, Int) {
 // around, and stay within 0.1 mm of the cut, measured along the branch.
 pub fn Model.check_cut(self, lines: [List<(F64, F64)>]) {
   (width, _) = @strip()
-  var last = (0.0, 25.0)
+  throat = 25.0 + F64(@setback) / 1e6
+  var last = (0.0, throat)
   for line in lines.sorted_by(line => line[0].0 + line[line.size - 1].0) {
     expect (line[0].0 - last.0).hypot(line[0].1 - last.1) < 0.001
     last = line[0]
@@ -172,7 +176,7 @@ pub fn Model.check_cut(self, lines: [List<(F64, F64)>]) {
     }
   }
 
-  expect (last.0 - width).hypot(last.1 - 25.0) < 0.001
+  expect (last.0 - width).hypot(last.1 - throat) < 0.001
 }
 
 pub fn Model.heading(self) -> Str {

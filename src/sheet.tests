@@ -53,7 +53,8 @@ test "the sheet follows the edge and the unit" {
 fn sheet_for(wanted: Model) -> Text {
   Model { main, branch, wall, angle, .. } = wanted
   joint = Joint(Dimensions { main, branch, wall, angle }) catch _ { panic("it can be made") }
-  cut = Cut { joint, edge: if wanted.fits_inside { :inside } else { :outside } }
+  edge: Edge = if wanted.fits_inside { :inside } else { :outside }
+  cut = Cut { joint, edge, setback: wanted.setback }
   bench_sheet(cut, wanted.count, if wanted.is_metric { :millimeters } else { :inches })
 }
 
@@ -66,6 +67,7 @@ test "so it is at the limits of every value" {
   joint = Model {
     ..each(model.odd_joints),
     fits_inside: each(true, false),
+    setback: each(model.setbacks),
     is_metric: each(true, false),
   }
 

@@ -4,7 +4,7 @@ import ./model { Model }
 pub fn cut_for(wanted: Model) -> Cut {
   Model { main, branch, wall, angle, .. } = wanted
   joint = Joint(Dimensions { main, branch, wall, angle }) catch _ { panic("it can be made") }
-  Cut { joint, edge: if wanted.fits_inside { :inside } else { :outside } }
+  Cut { joint, edge: if wanted.fits_inside { :inside } else { :outside }, setback: wanted.setback }
 }
 
 fn check_strip(joint: Model) {
@@ -32,7 +32,11 @@ test "each piece has its own part of the cut, and joined they have all of it" (s
 }
 
 test "so they do for the oddest joints" {
-  check_strip(Model { ..each(model.odd_printable_joints), fits_inside: each(true, false) })
+  check_strip(Model {
+    ..each(model.odd_printable_joints),
+    fits_inside: each(true, false),
+    setback: each(model.setbacks),
+  })
 }
 
 test "so they do where the cut only touches a join, or the top of a full piece" {

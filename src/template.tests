@@ -26,6 +26,7 @@ test "so it is for the oddest joints" {
   _ = checked(Model {
     ..each(model.odd_printable_joints),
     fits_inside: each(true, false),
+    setback: each(0, 25_400_000),
     is_metric: each(true, false),
   })
 }
@@ -60,6 +61,19 @@ test "the cut is the true curve between the marks too" {
   template = checked(joint)
   expect template.summary() == "2 of 179.5 by 127.3"
   expect depths(template, joint, [0.5, 1.0 / 8.0, 1.0 / 16.0]) == "102.3 26.5 7.2"
+}
+
+test "the cut stands off a line that's set back" {
+  joint = Model { setback: 25_400_000 }
+  template = checked(joint)
+  expect template.summary() == "1 of 189.5 by 80.7"
+  expect depths(template, joint, [0.0, 0.5, 1.0]) == "25.4 55.7 25.4"
+}
+
+test "the higher strip can take another row" {
+  template = checked(Model { ..pipes(6625, 4500, 237, 45), setback: 25_400_000 })
+  expect template.summary() == "4 of 179.5 by 76.3"
+  expect template.papers[3].text().contains("Row 2 of 2, column 2 of 2")
 }
 
 test "equal pipes come to a sharp point" {

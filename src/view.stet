@@ -118,6 +118,7 @@ fn handle_keys(edit state: State) {
   if ui.is_pressed(:char('N')) { state.act(:change_mark_count(:up)) }
   if ui.is_pressed(:char('f')) { state.act(:switch_step) }
   if ui.is_pressed(:char('e')) { state.act(:switch_edge) }
+  if ui.is_pressed(:char('r')) { state.act(:switch_setback) }
   if ui.is_pressed(:char('u')) { state.act(:switch_unit) }
   if ui.is_pressed(:char('t')) { state.shows_table = not state.shows_table }
   if ui.is_pressed(:char('?')) { state.shows_help = true }
