@@ -279,10 +279,14 @@ pub fn Model.check_warning(self, text: Str) {
   reader.skip("{@symbol()} off the main. Hollow the wall.")
 }
 
-// Checks the four values that were set, wherever they are in `text`.
+// Checks the four values that were set, and any setback, wherever they are in `text`.
 pub fn Model.check_values(self, text: Str) {
+  var sizes: List<(Text, Int)> = [("Main OD", @main), ("Branch OD", @branch), ("Wall", @wall)]
+  expect text.contains("Line set back") == (@setback > 0)
+  if @setback > 0 { sizes.push(("Line set back", @setback)) }
+
   size = if @is_metric { 1e6 } else { 25.4e6 }
-  for (label, exact) in [("Main OD", @main), ("Branch OD", @branch), ("Wall", @wall)] {
+  for (label, exact) in sizes {
     var reader = after(text, label)
     word = reader.next()
     error = (number(word.trim_prefix("~")) * size).round() - F64(exact)

@@ -4,11 +4,15 @@ import ./field { Field }
 import ./marks { Mark }
 import ./paper { Paper, below_heading, margin }
 import ./pdf { Label, Page, Point, Stroke }
+import ./setback
 import ./strip { Piece, Strip, height_at }
 import ./units { Unit }
 
 // The piece's bottom left corner. The largest piece then just fits across Letter, beside its bar.
 const corner = Point { x: 18.5, y: 28.0 }
+
+// This is clear of the tallest piece.
+const below_values = Point { x: margin, y: below_heading - 6.5 }
 
 const cut_width = 0.6
 const guide_width = 0.3
@@ -21,6 +25,10 @@ pub fn draw(strip: Strip, piece: Piece, marks: [Mark], unit: Unit) -> Page {
   column = "column {piece.column + 1} of {strip.grid.columns}"
   var page = paper.headed_page(strip.cut.edge, "{row}, {column}")
   page.labels.push(values(strip, unit))
+  if setback.note(strip.cut.setback, unit) is some(text) {
+    page.labels.push(Label { text, at: below_values, size: 4.0, is_bold: true })
+  }
+
   add_check_bars(edit page, paper.for_unit(unit))
   page.add(band.draw(strip, piece, marks), corner)
   page.add(outline(strip, piece), corner)

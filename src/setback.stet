@@ -9,3 +9,8 @@ pub table for_unit(unit: Unit) -> Setback {
   :inches      => inch
   :millimeters => 25 * millimeter
 }
+
+// Says how far back the line is, unless it's at the throat.
+pub fn note(amount: Setback, unit: Unit) -> Text? {
+  if amount == 0 { none } else { "Line set back {unit.setting(amount)}" }
+}

@@ -2,6 +2,7 @@
 import ./cut { Cut, Edge }
 import ./field { Field }
 import ./marks { Mark, MarkCount }
+import ./setback
 import ./units { Length, Unit, degrees, fraction }
 
 // A heading, and a cell for each mark.
@@ -93,9 +94,12 @@ pub fn bench_sheet(cut: Cut, count: MarkCount, unit: Unit) -> Text {
     :millimeters => "Lengths are in millimeters, to the nearest 0.1."
   }
 
+  var title = "Pipe saddle template: {cut.edge.heading()}"
+  if setback.note(cut.setback, unit) is some(note) { title += "\n{note}" }
+
   measured = marks.measure(cut, count)
   var paragraphs: List<Text> = [
-    "Pipe saddle template: {cut.edge.heading()}",
+    title,
     facts.map(((label, value)) => "{label.pad_end(17)} {value}").join("\n"),
   ]
   if warning(measured, unit) is some(text) { paragraphs.push(text) }

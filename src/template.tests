@@ -102,6 +102,13 @@ test "the largest piece fits on either paper" {
   expect checked(Model { ..joint, is_metric: each(false, true) }).summary() == "4 of 250.0 by 150.0"
 }
 
+test "the setback is written outside the largest piece" {
+  joint = Model { main: 318_309_886, branch: 318_309_886, wall: 11_410_000, angle: 9000 }
+  template = checked(Model { ..joint, setback: 25_000_000, is_metric: each(false, true) })
+  expect template.summary() == "4 of 250.0 by 150.0"
+  expect template.pieces.all(piece => piece.offcut.text().contains("Line set back"))
+}
+
 test "100 pieces are printed, and 112 aren't" {
   template = checked(pipes(62_000, 62_000, 500, 90))
   expect template.papers[99].text().contains("Row 5 of 5, column 20 of 20")
@@ -149,6 +156,11 @@ test "the last pages say how to use the pieces, before the sheet" {
 test "they have the warning" {
   (_, text) = checked(Model { ..pipes(4500, 4500, 237, 90), fits_inside: false }).last_text()
   expect text.contains("A flat bevel would hold the branch 0.262 in off the main.")
+}
+
+test "with the warning and a setback, they still fit 16 marks on one page" {
+  joint = Model { ..pipes(4500, 4500, 237, 90), fits_inside: false, setback: 25_400_000 }
+  expect checked(joint).papers.size == 2 + 1
 }
 
 test "they run on for as long as the table does" {

@@ -12,6 +12,7 @@ import ./joint
 import ./layout { Line, Room, pack }
 import ./marks { Mark }
 import ./saving
+import ./setback
 import ./sheet
 import ./template
 import ./units { Unit, degrees }
@@ -67,7 +68,7 @@ pub fn show(edit state: State) {
 fn joint_screen(edit state: State, columns: Size, rows: Size) {
   app = state.app
   is_roomy = columns >= roomy_columns and rows >= roomy_rows
-  heading = banner(app, columns)
+  heading = banner(app, columns, setback.note(app.setback, app.unit))
 
   // The rows are given out in order of need. The body also gets any that are left.
   var room = Room { columns, rows }
@@ -75,11 +76,14 @@ fn joint_screen(edit state: State, columns: Size, rows: Size) {
   prompt_rows = room.reserve(state.prompt.map(prompt => prompt.height(app.unit, room)) else 0)
   notice_rows = room.reserve(state.notice.map(notice => room.height_of([notice])) else 0)
   _ = room.reserve(least_body_height(app, room))
-  above = [heading[0]] + room.fit_whole(heading[1..]) + room.fit_whole(values(app, columns))
 
-  // `roomy_rows` allows for a notice of one row. The keys give way to a longer one, so that the
-  // curve doesn't have to.
-  lists_keys = is_roomy and rows >= roomy_rows + notice_rows - 1
+  // Each line asks by itself, so that the setback isn't lost to a word before it that's too wide.
+  rest_of_heading = heading[1..].flat_map(line => room.fit_whole([line]))
+  above = [heading[0]] + rest_of_heading + room.fit_whole(values(app, columns))
+
+  // `roomy_rows` allows for a heading and a notice of one row each. The keys give way to more, so
+  // that the curve doesn't have to.
+  lists_keys = is_roomy and rows >= roomy_rows + heading.size + notice_rows - 2
   keys = if lists_keys { all_keys(app) } else { [("?", "help"), ("q", "quit")] }
   below = room.fit_whole(key_help(columns, keys))
 
@@ -219,7 +223,7 @@ fn draw(lines: [Line]) {
 }
 
 // The edge comes first, so that it's still there in the smallest window.
-fn banner(app: App, columns: Size) -> List<Line> {
+fn banner(app: App, columns: Size, note: Text? = none) -> List<Line> {
   style = Style {
     color: if app.edge is :inside { :green } else { :magenta },
     bold: true,
@@ -227,7 +231,9 @@ fn banner(app: App, columns: Size) -> List<Line> {
   }
 
   edge = Run { text: " {app.edge.heading()} ", style }
-  pack(columns, [[edge], [Run { text: "{app.unit.name}, {app.mark_count} marks" }]])
+  var items: List<Line> = [[edge], [Run { text: "{app.unit.name}, {app.mark_count} marks" }]]
+  if note is some(text) { items.push([Run { text, style: value_style }]) }
+  pack(columns, items)
 }
 
 fn values(app: App, columns: Size) -> List<Line> {

@@ -292,6 +292,20 @@ test "in millimeters, it's 25 mm" {
   expect says(io.read_text("saddle-1.txt"), "Line to center 195.2 mm")
 }
 
+test "the screen, the sheet and the piece's page say how far back the line is" {
+  (keys, amount) = each(("r", "1 in"), ("ur", "25 mm"), ("ru", "25.4 mm"), ("uru", "~0.9843 in"))
+  expect screen_after(keys + "sp").lines()[0].trim_end().ends_with("marks  Line set back {amount}")
+  expect io.read_text("saddle-1.txt").lines().has("Line set back {amount}")
+  expect saved_template(1).pieces[0].offcut.text().lines().has("Line set back {amount}")
+}
+
+test "with the line at the throat, none of them says so" {
+  screen = screen_after(each("sp", "rrsp"))
+  for text in [screen, io.read_text("saddle-1.txt"), io.read_text("saddle-1.pdf")] {
+    expect not text.contains("Line set back")
+  }
+}
+
 test "the line stays back when the edge changes" {
   expect lines_to_cut("re", [0, 4]) == "1.000 2.077"
   expect says(screen_after("re"), "Line to pipe end at least 2.373 in")
@@ -300,6 +314,7 @@ test "the line stays back when the edge changes" {
 test "it stays back through a joint that can't be cut" {
   keys = "24.625\r3.237\r490\rer"
   expect says(screen_after(keys), "can't be cut") and not screen_after(keys).contains("Line to")
+  expect says(screen_after(keys), "Line set back 1 in")
   expect lines_to_cut(keys + "24.5\r", [0, 4]) == "1.000 3.250"
   expect says(screen_after(keys + "24.5\r"), "hold the branch 0.262 in off the main")
 }
@@ -398,7 +413,8 @@ test "a window that has the overall lengths has room for the widest table" {
 }
 
 test "a long notice leaves room for the warning and the curve" {
-  var state = State {}, session = ui.Session.new((60, each(18, 19)))
+  var state = State {}, session = ui.Session.new((60, each(18, 19, 20)))
+  session.send_keys(each("", "r", "uru"))
   session.send_keys("1100000mm\r2100000mm\r31000mm\r40.01\re" + each("", "u") + right.repeat(4))
   _ = render(edit session, edit state)
   state.complain("Not saved: {io.error("./saddle-1.txt", :unsupported).unquoted()}")
@@ -705,6 +721,18 @@ test "in every small window, a measurement is shown whole or not at all" {
   }
 }
 
+test "a small window shows the setback whole or not at all, and no Line to cut without it" {
+  (keys, amount) = each(("r", "1 in"), ("ur", "25 mm"), ("uru", "~0.9843 in"))
+  var state = State {}, session = ui.Session.new(large)
+  session.send_keys(keys + each("", "1x\r", "?"))
+  columns = each(1..=72)
+  for rows in 1..=8 + 300 / (columns + 3) {
+    session.resize((columns, rows))
+    screen = render(edit session, edit state).text()
+    if squeezed(screen).contains("Line") { expect says(screen, "Line set back {amount}") }
+  }
+}
+
 test "whatever a window shows of the table, the overall lengths and the warning is the model's" (
   seed: u64,
 ) {
@@ -792,7 +820,11 @@ test "no message gives way to a less important line, and a value is whole or lef
 
 test "a window leaves things out in the order that NOTES.md gives" (seed: u64) {
   var rng = random.new(seed), state = State {}, session = ui.Session.new(large)
-  odd = model.odd_joints[rng.below(model.odd_joints.size)]
+  odd = Model {
+    ..model.odd_joints[rng.below(model.odd_joints.size)],
+    setback: model.setbacks[rng.below(model.setbacks.size)],
+  }
+
   joint = [Model {}, odd, model.random_joint(seed)][rng.below(3)]
   session.send_keys(keys_for(joint, rng.below(joint.count)) + ["", "s", "p", "1x\r"][rng.below(4)])
   _ = render(edit session, edit state)
