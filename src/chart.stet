@@ -5,6 +5,7 @@
 import extra/tui { Frame, Style }
 import ./cut { Cut }
 import ./marks { Mark }
+import ./setback { Setback }
 import ./units { Length, Unit }
 
 pub const selected_style = Style { color: :yellow, bold: true }
@@ -20,8 +21,9 @@ pub const min_rows = footer_rows + 1
 const dot_bits = [[0x40, 0x04, 0x02, 0x01], [0x80, 0x20, 0x10, 0x08]]
 const blank_braille = 0x2800
 
-// The cells that the curve is drawn in. `top` is the depth at their upper edge.
-type Plot { left: Size, width: Size, height: Size, top: F64 }
+// The cells above the reference line. The curve's throat is `gap` rows up, and `top` is how much
+// deeper than the throat their upper edge is.
+type Plot { left: Size, width: Size, height: Size, gap: Size, setback: Setback, top: F64 }
 
 // Draws nothing if the frame is too small to show a curve.
 pub fn draw(edit frame: Frame, cut: Cut, marks: [Mark], selected: Size, unit: Unit) {
@@ -29,11 +31,16 @@ pub fn draw(edit frame: Frame, cut: Cut, marks: [Mark], selected: Size, unit: Un
   left = unit.measurement(greatest).size + 1
   if frame.columns < left + 8 or frame.rows < min_rows { return }
 
+  // Drawn to scale, a setback would vanish under a deep cut and flatten a shallow one, so it always
+  // gets one row. In the shortest frame, that pushes out the marks' numbers.
+  gap = if cut.setback > 0 { 1 } else { 0 }
   plot = Plot {
     left,
     width: frame.columns - left,
-    height: frame.rows - footer_rows,
-    top: scale_above(greatest),
+    height: max(frame.rows - footer_rows, gap + 1),
+    gap,
+    setback: cut.setback,
+    top: scale_above(greatest - cut.setback),
   }
 
   cells = plot.trace(cut, F64(selected) / F64(marks.size))
@@ -49,7 +56,8 @@ fn scale_above(depth: Length) -> F64 { ((F64(depth + 1).log2() * 3.0).ceil() / 3
 
 // Returns how many dots above the reference line this depth is.
 fn Plot.dot_of(self, depth: Length) -> Int {
-  (F64(depth) / @top * F64(4 * @height)).to_int_clamped(0, 4 * @height - 1)
+  dots = 4 * (@height - @gap)
+  4 * @gap + (F64(depth - @setback) / @top * F64(dots)).to_int_clamped(0, dots - 1)
 }
 
 fn Plot.row_of(self, depth: Length) -> Int { @height - 1 - @dot_of(depth) / 4 }

@@ -3,7 +3,7 @@ import ./joint { Dimensions, Joint }
 import ./model { Model }
 import ./units { degree, inch }
 
-fn picture(angle: Int, selected: Size, size: (Int, Int)) -> Text {
+fn picture(angle: Int, selected: Size, size: (Int, Int), setback: Setback = 0) -> Text {
   dimensions = Dimensions {
     main: 2 * inch,
     branch: 2 * inch,
@@ -11,7 +11,8 @@ fn picture(angle: Int, selected: Size, size: (Int, Int)) -> Text {
     angle: angle * degree,
   }
 
-  cut = Cut { joint: Joint(dimensions) catch _ { panic("it can be made") }, edge: :outside }
+  joint = Joint(dimensions) catch _ { panic("it can be made") }
+  cut = Cut { joint, edge: :outside, setback }
   var frame = Frame.new(size)
   draw(edit frame, cut, marks.measure(cut, 8), selected, :inches)
   frame.text()
@@ -40,6 +41,28 @@ test "the selected mark is in the middle, on the curve" {
     """
 }
 
+test "with the line set back, the same curve stands a row clear of it" {
+  expect picture(90, 2, (38, 9), inch).trim_end() == """
+    2.000 ⣤               ●
+          │⢣             ⡜│⢣             ⡜
+          │ ⢣           ⡜ │ ⢣           ⡜
+          │  ⢣         ⡜  │  ⢣         ⡜
+          │   ⠣⡀     ⢀⠜   │   ⠣⡀     ⢀⠜
+          │   │⠑⢄⣀⣀⣀⡠⠊│   │   │⠑⢄⣀⣀⣀⡠⠊│
+          │   │   │   │   │   │   │   │
+     line ┴───┴───┴───┴───┴───┴───┴───┴───
+     mark 6   7   0   1   2   3   4   5
+    """
+}
+
+test "so it does however deep the cut is, and however short the frame" {
+  text = picture(each(1, 45, 90), each(0, 3), (60, each(3, 4, 5, 16, 90)), inch)
+  lines = text.lines()
+  line = lines.find_where(row => row.contains("─")) else panic("there's no line")
+  expect lines[line - 1].replace("│", "").is_blank() and text.contains("●")
+  expect lines[line - 2].char_list().any(is_braille)
+}
+
 test "a frame that's too small is left blank" {
   expect picture(45, 0, each((0, 0), (13, 20), (80, 2))).is_blank()
 }
@@ -52,32 +75,36 @@ test "the curve and the marks' numbers are where the model puts them" (seed: u64
   edge: cut.Edge = if expected.fits_inside { :inside } else { :outside }
   cut = Cut { joint, edge, setback: expected.setback }
   selected = rng.below(count)
-  var frame = Frame.new((24 + rng.below(100), 30))
+
+  // A line that's set back is one row further down, and the curve has the same 28 rows above that.
+  gap = Int(expected.setback > 0)
+  var frame = Frame.new((24 + rng.below(100), 30 + gap))
   draw(edit frame, cut, marks.measure(cut, count), selected, :millimeters)
   lines = frame.text().lines().map(line => line.char_list())
 
   // The reference line gives the curve's width, and the number on the axis gives its scale.
-  left = lines[28].find_where(char => char is '─' | '┴') else panic("there's no line")
+  left = lines[28 + gap].find_where(char => char is '─' | '┴') else panic("there's no line")
   width = frame.columns - left
   axis_row = lines.find_where(line => line.first() is some('0'..='9')) else panic("there's no axis")
-  (peak, greatest) = (F64(27 - axis_row), expected.greatest_depth())
+  shape = Model { ..expected, setback: 0 }
+  (peak, greatest) = (F64(27 - axis_row), shape.greatest_depth())
   expect peak >= 20.0 or greatest < 10.0
 
   for column in 0..width {
     turn = F64(selected) / F64(count) + F64(column - width / 2) / F64(width)
-    depths = [-0.5, 0.0, 0.5].map(side => expected.depth_at(turn + side / F64(width)))
+    depths = [-0.5, 0.0, 0.5].map(side => shape.depth_at(turn + side / F64(width)))
 
     // The program's depths are rounded to a nanometer.
     lowest = (min(min(depths[0], depths[1]), depths[2]) - 1.0) / (greatest + 1.0) * peak
     highest = (max(max(depths[0], depths[1]), depths[2]) + 1.0) / max(greatest - 1.0, 0.0)
-    for row in 0..28 {
+    for row in 0..28 + gap {
       if lines[row].get(left + column) is some(char) and (is_braille(char) or char == '●') {
         expect lowest.floor() <= F64(27 - row) <= highest * (peak + 1.0)
       }
     }
 
     // A number starts in its mark's column.
-    numbers = lines[29]
+    numbers = lines[29 + gap]
     if numbers.get(left + column) is some('0'..='9') and numbers[left + column - 1] == ' ' {
       digits = numbers[left + column..].map(char => "{char}").join("").cut(' ').0
       away = F64(digits.to_int() else panic("it isn't a number")) / F64(count) - turn
