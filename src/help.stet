@@ -20,6 +20,7 @@ pub fn page(app: App) {
     key("e", "fit the inside or the outside edge")
     key("u", "show inches or millimeters (~ marks a value that's shown rounded)")
     key("n N", "fewer or more marks")
+    key("r", "set the reference line back 1 in or 25 mm, or return it to the throat")
     key("t", "hide or show the table")
     key("s", "save the table as a new text file in this folder")
     key("p", "save a full-size template, to print and wrap, as a new PDF")

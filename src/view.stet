@@ -382,7 +382,8 @@ fn all_keys(app: App) -> List<(Text, Text)> {
     ("1-4", "type a value"),
     ("e", "edge"),
     ("u", "units"),
-    ("n/N", "fewer/more marks"),
+    ("n/N", "mark count"),
+    ("r", "setback"),
     ("t", "table"),
     ("s", "save"),
     ("p", "template"),

@@ -359,6 +359,17 @@ test "setting the line back can take a template over 100 pieces" {
     and saved_template(1).pieces.size == 100
 }
 
+test "the keys and the help give r, and the screen at 80 by 24 loses nothing to it" {
+  screen = screen_after(each("", "f") + each("", "r", "ru", "urue"))
+  expect says(screen, "n/N mark count r setback t table s save p template ? help q quit")
+  expect screen.lines()[22].starts_with("←→") and screen.contains("Circumference")
+  expect screen.lines()[18].words().first() == "mark" and screen.lines()[18].contains("  15   ")
+  expect says(
+    screen_after("?"),
+    "r set the reference line back 1 in or 25 mm, or return it to the throat",
+  )
+}
+
 test "? shows the keys and how to mark the pipe" {
   expect says(screen_after("?"), "Main OD smaller or larger, by 0.125 in")
   expect says(screen_after("uf?"), "Wall smaller or larger, by 0.05 mm")
@@ -368,7 +379,7 @@ test "? shows the keys and how to mark the pipe" {
 
 test "the help scrolls to its end at 80 by 24, with what Hollow means" {
   expect says(
-    screen_after(each("?", "e?") + down).replace("┃", ""),  // That's the scroll bar.
+    screen_after(each("?", "e?") + down + down).replace("┃", ""),  // That's the scroll bar.
     "6. Where Hollow isn't zero, dish the wall between the edges to follow the main, by that much "
       + "at the deepest, and leave the fitted edge alone. The curve is stretched to fill the "
       + "window, so go by the numbers. Esc back ↑↓ scroll q quit",
