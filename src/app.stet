@@ -66,6 +66,17 @@ pub fn App.apply(edit self, action: Action) {
   claim (@unit != old @unit) == (action is :switch_unit)
   claim (@has_fine_steps != old @has_fine_steps) == (action is :switch_step)
 
+  // The line moves only when it's switched: back by 1 in or 25 mm, or else to the throat.
+  claim @setback == match (action, old @unit) {
+    (:switch_setback, _) if old @setback > 0 => 0
+    (:switch_setback, :inches) => 25_400_000
+    (:switch_setback, :millimeters) => 25_000_000
+    else => old @setback
+  }
+
+  // Moving it changes nothing else.
+  claim if action is :switch_setback { identical(self, App { ..old self, setback: @setback }) }
+
   // A value that's in range is always taken, exactly as it's given, and any other is refused.
   claim if action is :set(field, value) {
     succeeds == field.allows(value) and if succeeds { field.value(@dimensions) == value }
@@ -153,7 +164,7 @@ pub fn App.cut(self) -> Cut {
   claim succeeds == joint.can_be_made(@dimensions)
   claim if fails joint.Problem(problem) { problem.is_true_of(@dimensions) }
   claim if succeeds {
-    result.joint.dimensions == @dimensions and result.edge == @edge
+    result.joint.dimensions == @dimensions and result.edge == @edge and result.setback == @setback
   }
 
   Cut { joint: Joint(@dimensions), edge: @edge, setback: @setback }

@@ -103,3 +103,20 @@ pub fn Cut.greatest_depth(self) -> Length {
 
 // Returns the distance along the branch from the reference line to where the center lines cross.
 pub fn Cut.line_to_center(self) -> Length { @setback + to_length(@reach(@edge, 0.0)) }
+
+// Setting the line back adds just that much to whatever is measured from it, so the cut keeps its
+// shape, and it changes no other length.
+pub proof fn setback_only_moves_the_line(cut: Cut, turn: F64) {
+  spec at_throat = Cut { ..cut, setback: 0 }
+
+  // A length is only returned if it's in range, which is checked at run time.
+  claim if cut.depth(turn) returns depth { depth == at_throat.depth(turn) + cut.setback }
+  claim if cut.greatest_depth() returns depth { depth == at_throat.greatest_depth() + cut.setback }
+  claim if cut.line_to_center() returns to_center {
+    to_center == at_throat.line_to_center() + cut.setback
+  }
+
+  claim cut.around(turn) == at_throat.around(turn)
+  claim cut.bevel(turn) == at_throat.bevel(turn)
+  claim cut.hollow(turn) == at_throat.hollow(turn)
+}
