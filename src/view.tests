@@ -620,7 +620,17 @@ test "so it is at the limits of every value" {
   joint = Model {
     ..each(model.odd_joints),
     fits_inside: each(true, false),
-    setback: each(0, 25_400_000),
+    is_metric: each(true, false),
+  }
+
+  check_screen_and_file(joint, joint.count / 4)
+}
+
+test "and there with the line set back" {
+  joint = Model {
+    ..each(model.odd_joints),
+    fits_inside: each(true, false),
+    setback: 25_400_000,
     is_metric: each(true, false),
   }
 

@@ -41,14 +41,26 @@ fn main() {
   // For equal pipes, the far side is the diameter over the angle's tangent from the line.
   if not rows.has("36 180 157079.6 572957789.3 22411.8 0.0") { panic("mark 36 is wrong in {rows}") }
 
-  // That's far too large for a template. The next joint's has the most pieces that one can.
-  terminal.add("p".bytes)
+  terminal.add("rs".bytes)
+  wait_for(terminal, edit screen, "Saved the table as saddle-2.txt.")
+  wait_for(terminal, edit screen, "Line set back 25 mm")
+  if not io.read_text("saddle-2.txt").contains(" 572957814.3 ") { panic("mark 36 didn't grow") }
+
+  // That's far too large for a template. The next joint's has the most pieces that one can, with
+  // the line at the throat or set back.
+  terminal.add("rp".bytes)
   wait_for(terminal, edit screen, "Not saved: the template would take ")
   terminal.add("ue162\r262\r3.5\r490\rp".bytes)
   wait_for(terminal, edit screen, "Saved the template as saddle-1.pdf. Print it at 100%.")
   template = io.read_text("saddle-1.pdf")
   if not template.contains("(Row 5 of 5, column 20 of 20)") { panic("the last piece is missing") }
   if not template.ends_with("%%EOF\n") { panic("the template isn't whole") }
+  terminal.add("rp".bytes)
+  wait_for(terminal, edit screen, "Saved the template as saddle-2.pdf. Print it at 100%.")
+
+  // It's on each piece's page, and in the table.
+  notes = io.read_text("saddle-2.pdf").count("(Line set back 1 in)")
+  if notes != 101 { panic("the setback is given {notes} times") }
   terminal.add("q".bytes)
 
   // Read to the end, since it can't end while the terminal's buffer is full.
