@@ -120,6 +120,12 @@ test "it comes and goes with the joint, and not with the unit" {
   expect screen_after(keys + each("", "u")).contains("A flat bevel") == warns
 }
 
+test "a small window has the warning with the Line to cut" {
+  screen = screen_after("24.5\r490\re", each((80, 17), (200, 17), (59, 24), (40, 12), (80, 24)))
+  expect says(screen, "A flat bevel would hold the branch 0.210 in off the main. Hollow the wall.")
+  expect says(screen, "Mark 0 at 0° Around 0.000 in (0) Line to cut 0.000 in (0)")
+}
+
 test "a joint that's refused has no Hollow and no warning" {
   screen = screen_after(equal_pipes + "Bs")
   expect says(screen, "wider than the main by 0.125 in") and Fs.files.is_empty()
