@@ -43,6 +43,19 @@ pub fn random_joint(seed: u64) -> Model {
   }
 }
 
+// Returns a joint that's likely to need a warning: equal pipes, of a size that's really welded.
+pub fn random_awkward_joint(seed: u64) -> Model {
+  var rng = random.new(seed)
+  size = 50_000_000 + rng.below(250_000_000)
+  Model {
+    ..random_joint(seed),
+    main: size,
+    branch: size,
+    wall: size / 20 + rng.below(size / 4),
+    angle: 1500 + rng.below(15_000),
+  }
+}
+
 // Joints at the limits of every value, and a common one whose longest point is at its sides.
 pub const odd_joints: List<Model> = [
   Model { branch: 114_300_000, wall: 6_019_800, angle: 9000 },

@@ -760,6 +760,45 @@ test "a small window shows the setback whole or not at all, and no Line to cut w
   }
 }
 
+// Whether the screen has anything to cut by: the curve, the table or a Line to cut.
+fn gives_the_cut(screen: Str) -> Bool {
+  ["●", "┴", "Tocut", "Linetocut"].any(part => squeezed(screen).contains(part))
+}
+
+// Whether the text has the start of a warning.
+fn has_warning(text: Str) -> Bool { squeezed(text).contains("Aflat") }
+
+// Checks a large window's warnings against the model. At this width, each height has to have all of
+// them if it gives the cut, and may never have just a part of one.
+fn check_warnings_at(columns: Size, joint: Model, keys: Str) {
+  var state = State {}, session = ui.Session.new(large)
+  session.send_keys(keys_for(joint, 0) + keys)
+  whole = render(edit session, edit state).text()
+  joint.check_warning(whole)
+  due = whole.lines().filter(has_warning).map(line => line.trim())
+
+  for rows in 1..=18 + 400 / (columns + 3) {
+    session.resize((columns, rows))
+    screen = render(edit session, edit state).text()
+    for warning in due {
+      is_begun = squeezed(screen).contains(squeezed(warning.first_bytes(6)))
+      if gives_the_cut(screen) or is_begun { expect says(screen, warning) }
+    }
+  }
+}
+
+test "no window gives the cut without every warning that's due, or shows part of one" (seed: u64) {
+  var rng = random.new(seed)
+  joint = [model.random_awkward_joint(seed), model.random_joint(seed)][rng.below(2)]
+  keys = right.repeat(rng.below(joint.count)) + ["", "t", "s", "2", "1x\r"][rng.below(5)]
+  for columns in [1 + rng.below(20), 21 + rng.below(80)] { check_warnings_at(columns, joint, keys) }
+}
+
+test "so it is at every size from 1 by 1 up" {
+  joint = Model { branch: 114_300_000, angle: 9000, fits_inside: false }
+  check_warnings_at(each(1..=80), joint, "")
+}
+
 test "whatever a window shows of the table, the overall lengths and the warning is the model's" (
   seed: u64,
 ) {
