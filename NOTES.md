@@ -17,6 +17,7 @@
 11. The window, the unit, the selected mark and the number of marks never change the cut that a template draws, or how it's split.
 12. Setting the line back never changes the shape of the cut.
 13. The screen, the sheet and the template all measure from the same line.
+14. I never get a Line to cut, on the screen or on paper, without every warning that's due.
 
 ## Other rules
 - It starts with a 2.375 in branch whose wall is 0.154 in, on a 4.5 in main at 60°, with the inside edge fitted and 16 marks. Nothing is remembered between runs.
@@ -40,7 +41,8 @@
 - The screen gives Hollow for the selected mark, after Grind, and not in the table beside the curve. It's the saved table's last column, with no tape fraction.
 - When the largest Hollow in the table is 1/32 in (0.79375 mm) or more before rounding, the screen and the sheet warn of it, whichever mark is selected. Only the marks count, so changing their number can make the warning come or go.
 - The saved table also gives the distance along the branch from the reference line to where the center lines cross.
-- The curve is stretched to fit the window, so it isn't to scale. A small window leaves out the list of keys, the overall lengths and the warning, then the table, and then the curve. After those it leaves out the selected mark's measurements, last first, starting with Hollow. It never shows part of a measurement or of the warning.
+- The curve is stretched to fit the window, so it isn't to scale. A small window leaves out the list of keys and the overall lengths, then the table, and then the curve. After those it leaves out the selected mark's measurements, last first, starting with Hollow, and only then a warning. It never shows part of a measurement or of a warning.
+- "? help  q quit" takes the place of the list of keys. When a warning is due, that too goes before any of the selected mark's measurements does.
 - The table beside the curve scrolls to the selected mark if it's short of rows. At 80 by 24 with the warning, it shows 15 marks at a time.
 - The edge, a prompt, a notice such as "Not saved" and a refusal's reason get their rows first, in that order. One is cut short only if the window can't hold it with those before it. The values that are set come next, each whole or not at all.
 - A template's pages are landscape, on Letter when inches are shown and on A4 for millimeters. Nothing is printed within 10 mm of the paper's edge.

@@ -81,6 +81,9 @@ fn joint_screen(edit state: State, columns: Size, rows: Size) {
   rest_of_heading = heading[1..].flat_map(line => room.fit_whole([line]))
   above = [heading[0]] + rest_of_heading + room.fit_whole(values(app, columns))
 
+  // No key is listed while a warning is pushing out a measurement.
+  _ = room.reserve(warned_body_height(app, room))
+
   // `roomy_rows` allows for a heading and a notice of one row each. The keys give way to more, so
   // that the curve doesn't have to.
   lists_keys = is_roomy and rows >= roomy_rows + heading.size + notice_rows - 2
@@ -257,20 +260,46 @@ fn least_body_height(app: App, room: Room) -> Size {
   0
 }
 
+// Returns the rows for the warnings and the selected mark's measurements, or 0 with no warning.
+fn warned_body_height(app: App, room: Room) -> Size {
+  cut = app.cut() catch _ { return 0 }
+  measured = marks.measure(cut, app.mark_count)
+  due = warnings(measured, app.unit)
+  if due.is_empty() { return 0 }
+  (due + readout(app, measured[app.selected], room.columns)).sum(line => room.height_of(line))
+}
+
 fn body(state: State, columns: Size, rows: Size, is_roomy: Bool) {
   app = state.app
   var room = Room { columns, rows }
   cut = app.cut() catch problem { return refusal(problem.explanation(app.unit), room) }
   measured = marks.measure(cut, app.mark_count)
+
+  // The warnings are drawn last, but nothing else gets a row until they all have theirs.
+  due = warnings(measured, app.unit)
+  warned = room.fit_whole(due)
+  if warned.size == due.size {
+    measurements(state, cut, measured, edit room, is_roomy)
+  } else {
+    ui.spacer()
+  }
+
+  draw(warned)
+}
+
+fn warnings(measured: [Mark], unit: Unit) -> List<Line> {
+  text = sheet.warning(measured, unit) else return []
+  [[Run { text, style: failure_style }]]
+}
+
+fn measurements(state: State, cut: Cut, measured: [Mark], edit room: Room, is_roomy: Bool) {
+  (app, columns) = (state.app, room.columns)
   var below = readout(app, measured[app.selected], columns)
   if is_roomy {
     below += pack(columns, [
       labeled("Circumference", app.unit.reading(cut.circumference())),
       labeled("Line to pipe end", app.unit.at_least(cut.greatest_depth())),
     ])
-    if sheet.warning(measured, app.unit) is some(text) {
-      below.push([Run { text, style: failure_style }])
-    }
   }
 
   // The curve and the table only get rows once every measurement has.

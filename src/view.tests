@@ -771,8 +771,10 @@ fn has_warning(text: Str) -> Bool { squeezed(text).contains("Aflat") }
 // Checks a large window's warnings against the model. At this width, each height has to have all of
 // them if it gives the cut, and may never have just a part of one.
 fn check_warnings_at(columns: Size, joint: Model, keys: Str) {
-  var state = State {}, session = ui.Session.new(large)
+  var state = State {}, session = ui.Session.new((80, 2))  // It's quicker to type in a small one.
   session.send_keys(keys_for(joint, 0) + keys)
+  _ = render(edit session, edit state)
+  session.resize(large)
   whole = render(edit session, edit state).text()
   joint.check_warning(whole)
   due = whole.lines().filter(has_warning).map(line => line.trim())
@@ -812,10 +814,9 @@ test "whatever a window shows of the table, the overall lengths and the warning 
   if screen.contains("Circumference") {
     var reader = model.after(screen, "Circumference")
     joint.check_overall_lengths(edit reader)
-    joint.check_warning(screen)
-  } else {
-    expect not screen.contains("flat") and not screen.contains("the wall")
   }
+
+  if gives_the_cut(screen) or screen.contains("flat") { joint.check_warning(screen) }
 
   // The table's rows run on from its heading to the selected mark's line, or to the last mark.
   lines = screen.lines()
@@ -893,21 +894,23 @@ test "a window leaves things out in the order that NOTES.md gives" (seed: u64) {
 
   joint = [Model {}, odd, model.random_joint(seed)][rng.below(3)]
   session.send_keys(keys_for(joint, rng.below(joint.count)) + ["", "s", "p", "1x\r"][rng.below(4)])
-  _ = render(edit session, edit state)
+  due = render(edit session, edit state).text().lines().filter(has_warning).map(squeezed)
 
   for columns in [9 + rng.below(12), 20 + rng.below(80), 60] {
     for rows in 1..=16 + 300 / columns {
       session.resize((columns, rows))
-      screen = squeezed(render(edit session, edit state).text()).replace("Hollowthewall", "")
+      whole = squeezed(render(edit session, edit state).text())
+      screen = whole.replace("Hollowthewall", "")
 
       // Each part is only there if the next one is too.
-      parts = [
-        "flatbevel", "Circumference", "MarkAroundTocut", "●", "Hollow", "Grind", "Linetocut",
-        "Around",
-      ]
+      parts = ["Circumference", "MarkAroundTocut", "●", "Hollow", "Grind", "Linetocut", "Around"]
       for at in 1..parts.size {
         expect screen.contains(parts[at]) or not screen.contains(parts[at - 1])
       }
+
+      // The warnings outlast them all, and no key is listed in place of what they push out.
+      if screen.contains("Around") { expect due.all(warning => whole.contains(warning)) }
+      if screen.contains("quit") and not due.is_empty() { expect screen.contains("Hollow") }
     }
   }
 }
