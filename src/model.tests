@@ -43,7 +43,7 @@ pub fn random_joint(seed: u64) -> Model {
   }
 }
 
-// Returns a joint that's likely to need a warning: equal pipes, of a size that's really welded.
+// Returns a joint that's likely to need one warning or both: equal pipes with a thick wall.
 pub fn random_awkward_joint(seed: u64) -> Model {
   var rng = random.new(seed)
   size = 50_000_000 + rng.below(250_000_000)
@@ -54,6 +54,15 @@ pub fn random_awkward_joint(seed: u64) -> Model {
     wall: size / 20 + rng.below(size / 4),
     angle: 1500 + rng.below(15_000),
   }
+}
+
+// A joint that needs both warnings, with any number of marks.
+pub const twice_warned = Model {
+  main: 168_275_000,
+  branch: 168_275_000,
+  wall: 38_100_000,
+  angle: 4500,
+  setback: 25_400_000,
 }
 
 // Joints at the limits of every value, and a common one whose longest point is at its sides.
@@ -278,8 +287,28 @@ pub fn Model.check_overall_lengths(self, edit reader: Reader) {
   reader.skip(@symbol())
 }
 
+// Checks that `text` has every warning that's due, and no other.
+pub fn Model.check_warnings(self, text: Str) {
+  @check_hollow_warning(text)
+  @check_line_warning(text)
+}
+
+// The line is drawn on the outside, which is the edge that's ground when the inside is fitted.
+fn Model.check_line_warning(self, text: Str) {
+  is_at_risk = @setback > 0 and @fits_inside
+  if not text.contains("The grind") {
+    // With no warning, the line has to survive the grinder all the way around.
+    for mark in 0..@count { expect not is_at_risk or @grind(mark) < @depth(mark) + slack }
+    return
+  }
+
+  expect is_at_risk and @grind(0) >= F64(@setback) - slack
+  var reader = after(text, "The grind")
+  reader.skip("at mark 0 takes off the line. Draw a second line further back.")
+}
+
 // Checks that `text` warns of the largest Hollow if that's 1/32 in or more, and otherwise doesn't.
-pub fn Model.check_warning(self, text: Str) {
+fn Model.check_hollow_warning(self, text: Str) {
   deepest = List.filled_by(@count, mark => @hollow(mark)).max() else panic("there are marks")
   if not text.contains("A flat bevel") {
     expect deepest < 25.4e6 / 32.0 + slack
@@ -341,7 +370,7 @@ pub fn Model.check_sheet(self, sheet: Str) {
     if @is_metric { "millimeters, to the nearest 0.1.\n" } else { "inches, to the nearest 0.001," }
   )
   @check_values(sheet)
-  @check_warning(sheet)
+  @check_warnings(sheet)
 
   var reader = after(sheet, "° Circumference")
   @check_overall_lengths(edit reader)

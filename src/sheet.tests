@@ -152,3 +152,20 @@ test "the warning goes by Hollow before it's rounded, in either unit" {
   expect hollows(joint)[4] == if joint.is_metric { "0.8" } else { in_inches }
   expect sheet_for(joint).contains("flat bevel") == warns
 }
+
+test "the warning about the line goes by the nanometer, whatever the unit and the marks" (
+  seed: u64,
+) {
+  // At 45° or 135°, Grind at the throat is the wall's thickness.
+  main = 60_000_000 + Int(seed % 99_940_000_000)
+  setback = model.setbacks[1 + Int(seed % 2)]
+  pipes = Model { main, branch: min(main, 200_000_000), angle: each(4500, 13_500), setback }
+  for wall in setback - 1..=setback + 1 {
+    for count in model.counts {
+      for is_metric in [false, true] {
+        sheet = sheet_for(Model { ..pipes, wall, count, is_metric })
+        expect sheet.contains("takes off the line") == (wall >= setback)
+      }
+    }
+  }
+}

@@ -630,7 +630,7 @@ fn check_screen(screen: Str, joint: Model, selected: Size) {
   unit = if joint.is_metric { "millimeters" } else { "inches" }
   expect says(screen, "{joint.heading()} {unit}, {joint.count} marks")
   joint.check_values(screen)
-  joint.check_warning(screen)
+  joint.check_warnings(screen)
 
   var reader = model.after(screen, "Mark {selected} at {joint.degrees(selected)}° Around")
   joint.check_reading(edit reader, joint.around(selected))
@@ -810,8 +810,7 @@ fn gives_the_cut(screen: Str) -> Bool {
   ["●", "┴", "Tocut", "Linetocut"].any(part => squeezed(screen).contains(part))
 }
 
-// Whether the text has the start of a warning.
-fn has_warning(text: Str) -> Bool { squeezed(text).contains("Aflat") }
+fn is_warning(line: Str) -> Bool { line.starts_with("A flat") or line.starts_with("The grind") }
 
 // Checks a large window's warnings against the model. At this width, each height has to have all of
 // them if it gives the cut, and may never have just a part of one.
@@ -821,8 +820,8 @@ fn check_warnings_at(columns: Size, joint: Model, keys: Str) {
   _ = render(edit session, edit state)
   session.resize(large)
   whole = render(edit session, edit state).text()
-  joint.check_warning(whole)
-  due = whole.lines().filter(has_warning).map(line => line.trim())
+  joint.check_warnings(whole)
+  due = whole.lines().filter(is_warning).map(line => line.trim())
 
   for rows in 1..=18 + 400 / (columns + 3) {
     session.resize((columns, rows))
@@ -842,7 +841,7 @@ test "no window gives the cut without every warning that's due, or shows part of
 }
 
 test "so it is at every size from 1 by 1 up" {
-  joint = Model { branch: 114_300_000, angle: 9000, fits_inside: false }
+  joint = each(Model { branch: 114_300_000, angle: 9000, fits_inside: false }, model.twice_warned)
   check_warnings_at(each(1..=80), joint, "")
 }
 
@@ -861,7 +860,7 @@ test "whatever a window shows of the table, the overall lengths and the warning 
     joint.check_overall_lengths(edit reader)
   }
 
-  if gives_the_cut(screen) or screen.contains("flat") { joint.check_warning(screen) }
+  if gives_the_cut(screen) or screen.contains("flat") { joint.check_warnings(screen) }
 
   // The table's rows run on from its heading to the selected mark's line, or to the last mark.
   lines = screen.lines()
@@ -939,7 +938,7 @@ test "a window leaves things out in the order that NOTES.md gives" (seed: u64) {
 
   joint = [Model {}, odd, model.random_joint(seed)][rng.below(3)]
   session.send_keys(keys_for(joint, rng.below(joint.count)) + ["", "s", "p", "1x\r"][rng.below(4)])
-  due = render(edit session, edit state).text().lines().filter(has_warning).map(squeezed)
+  due = render(edit session, edit state).text().lines().filter(is_warning).map(squeezed)
 
   for columns in [9 + rng.below(12), 20 + rng.below(80), 60] {
     for rows in 1..=16 + 300 / columns {
