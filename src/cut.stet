@@ -65,6 +65,11 @@ fn Cut.exact_bevel(self, turn: F64) -> F64 {
   max(@reach(@edge.other(), turn) - @reach(@edge, turn), 0.0)
 }
 
+// Whether the grind at the throat reaches a line that's set back. That line is on the outside.
+pub fn Cut.grinds_off_line(self) -> Bool {
+  @setback > 0 and @edge is :inside and @bevel(0.0) >= @setback
+}
+
 // Returns the most by which the wall is still too long to clear the main here, once it's beveled
 // flat from the fitted edge to the other one.
 pub fn Cut.hollow(self, turn: F64) -> Length {

@@ -26,6 +26,8 @@ pub data Room { columns: Size, rows: Size }
 // Returns how many rows this line wraps to.
 pub fn Room.height_of(self, line: [Run]) -> Size { tui.wrap(line, @columns).size }
 
+pub fn Room.height_of_all(self, lines: [Line]) -> Size { lines.sum(line => @height_of(line)) }
+
 // Gives out this many rows, or else all that are left, and returns how many that was.
 pub fn Room.reserve(edit self, wanted: Size) -> Size {
   given = min(wanted, @rows)

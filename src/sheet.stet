@@ -5,6 +5,8 @@ import ./marks { Mark, MarkCount }
 import ./setback
 import ./units { Length, Unit, degrees, fraction }
 
+const line_warning = "The grind at mark 0 takes off the line. Draw a second line further back."
+
 // A heading, and a cell for each mark.
 data Column { heading: Text, cells: List<Text> }
 
@@ -71,7 +73,15 @@ pub fn instructions(edge: Edge) -> Text {
     """
 }
 
-pub fn warning(measured: [Mark], unit: Unit) -> Text? {
+// Returns every warning that's due. Whatever gives a Line to cut has to give all of them with it.
+pub fn warnings(cut: Cut, measured: [Mark], unit: Unit) -> List<Text> {
+  var due = List<Text>()
+  if hollow_warning(measured, unit) is some(text) { due.push(text) }
+  if cut.grinds_off_line() { due.push(line_warning) }
+  due
+}
+
+fn hollow_warning(measured: [Mark], unit: Unit) -> Text? {
   gap = "{unit.measurement(try marks.standoff(measured))} {unit.symbol}"
   "A flat bevel would hold the branch {gap} off the main. Hollow the wall."
 }
@@ -102,7 +112,8 @@ pub fn bench_sheet(cut: Cut, count: MarkCount, unit: Unit) -> Text {
     title,
     facts.map(((label, value)) => "{label.pad_end(17)} {value}").join("\n"),
   ]
-  if warning(measured, unit) is some(text) { paragraphs.push(text) }
+  due = warnings(cut, measured, unit)
+  if not due.is_empty() { paragraphs.push(due.join("\n")) }
   paragraphs += [instructions(cut.edge), rounding, full_table(measured, unit).join("\n")]
   paragraphs.join("\n\n") + "\n"
 }

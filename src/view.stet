@@ -29,6 +29,9 @@ const min_chart_columns = 31
 const roomy_columns = 60
 const roomy_rows = 18
 
+// How many of those rows are for the warnings and the selected mark's measurements.
+const roomy_warned_rows = 6
+
 // A prompt's input goes below its label if it would be narrower than this beside it.
 const min_input_columns = 12
 
@@ -82,11 +85,12 @@ fn joint_screen(edit state: State, columns: Size, rows: Size) {
   above = [heading[0]] + rest_of_heading + room.fit_whole(values(app, columns))
 
   // No key is listed while a warning is pushing out a measurement.
-  _ = room.reserve(warned_body_height(app, room))
+  warned_rows = room.reserve(warned_body_height(app, room))
 
-  // `roomy_rows` allows for a heading and a notice of one row each. The keys give way to more, so
-  // that the curve doesn't have to.
-  lists_keys = is_roomy and rows >= roomy_rows + heading.size + notice_rows - 2
+  // `roomy_rows` allows for a heading and a notice of one row each. The keys give way to more, and
+  // to long warnings, so that the curve doesn't have to.
+  extra_rows = heading.size + notice_rows - 2 + max(warned_rows - roomy_warned_rows, 0)
+  lists_keys = is_roomy and rows >= roomy_rows + extra_rows
   keys = if lists_keys { all_keys(app) } else { [("?", "help"), ("q", "quit")] }
   below = room.fit_whole(key_help(columns, keys))
 
@@ -264,9 +268,9 @@ fn least_body_height(app: App, room: Room) -> Size {
 fn warned_body_height(app: App, room: Room) -> Size {
   cut = app.cut() catch _ { return 0 }
   measured = marks.measure(cut, app.mark_count)
-  due = warnings(measured, app.unit)
+  due = warnings(cut, measured, app.unit)
   if due.is_empty() { return 0 }
-  (due + readout(app, measured[app.selected], room.columns)).sum(line => room.height_of(line))
+  room.height_of_all(due + readout(app, measured[app.selected], room.columns))
 }
 
 fn body(state: State, columns: Size, rows: Size, is_roomy: Bool) {
@@ -276,7 +280,7 @@ fn body(state: State, columns: Size, rows: Size, is_roomy: Bool) {
   measured = marks.measure(cut, app.mark_count)
 
   // The warnings are drawn last, but nothing else gets a row until they all have theirs.
-  due = warnings(measured, app.unit)
+  due = warnings(cut, measured, app.unit)
   warned = room.fit_whole(due)
   if warned.size == due.size {
     measurements(state, cut, measured, edit room, is_roomy)
@@ -287,19 +291,22 @@ fn body(state: State, columns: Size, rows: Size, is_roomy: Bool) {
   draw(warned)
 }
 
-fn warnings(measured: [Mark], unit: Unit) -> List<Line> {
-  text = sheet.warning(measured, unit) else return []
-  [[Run { text, style: failure_style }]]
+fn warnings(cut: Cut, measured: [Mark], unit: Unit) -> List<Line> {
+  sheet.warnings(cut, measured, unit).map(text => {
+    line: Line = [Run { text, style: failure_style }]
+    line
+  })
 }
 
 fn measurements(state: State, cut: Cut, measured: [Mark], edit room: Room, is_roomy: Bool) {
   (app, columns) = (state.app, room.columns)
   var below = readout(app, measured[app.selected], columns)
   if is_roomy {
-    below += pack(columns, [
+    with_overall = below + pack(columns, [
       labeled("Circumference", app.unit.reading(cut.circumference())),
       labeled("Line to pipe end", app.unit.at_least(cut.greatest_depth())),
     ])
+    if room.height_of_all(with_overall) + chart.min_rows <= room.rows { below = with_overall }
   }
 
   // The curve and the table only get rows once every measurement has.

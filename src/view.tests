@@ -485,6 +485,16 @@ test "a long notice leaves room for the warning and the curve" {
   expect screen.contains("●") and screen.contains("To cut")
 }
 
+test "with both warnings, the keys and the overall lengths give way before the curve" {
+  var state = State {}, session = ui.Session.new((60, each(18..=22)))
+  session.send_keys(each("r", "ur") + "1100000mm\r2100000mm\r31000mm\r40.01\r" + right.repeat(3))
+  _ = render(edit session, edit state)
+  state.complain("Not saved: {io.error("./saddle-1.txt", :unsupported).unquoted()}")
+  screen = render(edit session, edit state).text()
+  expect says(screen, "Hollow the wall. {line_warning} Not saved:")
+  expect screen.contains("●") and screen.contains("To cut")
+}
+
 test "the measurements are the same in any window that has room for them" {
   size = (each(30, 40, 59, 60, 80, 250), each(12, 17, 18, 24, 70))
   screen = screen_after(right.repeat(3), size)
@@ -936,7 +946,7 @@ test "a window leaves things out in the order that NOTES.md gives" (seed: u64) {
     setback: model.setbacks[rng.below(model.setbacks.size)],
   }
 
-  joint = [Model {}, odd, model.random_joint(seed)][rng.below(3)]
+  joint = [Model {}, odd, model.random_joint(seed), model.twice_warned][rng.below(4)]
   session.send_keys(keys_for(joint, rng.below(joint.count)) + ["", "s", "p", "1x\r"][rng.below(4)])
   due = render(edit session, edit state).text().lines().filter(is_warning).map(squeezed)
 
