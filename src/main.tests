@@ -47,3 +47,26 @@ test "a table that's saved after a resize is the same as one from before" {
   expect main() == 0 and Fs.files["saddle-2.txt"] == Fs.files["saddle-1.txt"]
   expect Fs.files["saddle-1.txt"].contains("4.625 in")
 }
+
+// Runs the program on these bursts of input, with a pause before each, and returns the four values
+// that it then saves.
+fn values_after(bursts: [Str], pause: Duration = 300ms) -> Text {
+  run_as_written()
+  for at, burst in bursts { Stdin.after(pause * (at + 1), burst) }
+
+  // Ctrl-C ends it even if a prompt was left open.
+  Stdin.after(pause * bursts.size + 2s, "s\x03")
+  expect main() == 130
+  io.read_text("saddle-1.txt").lines()[2..6].map(line => line[18..]).join(", ")
+}
+
+const first_values = "4.5 in, 2.375 in, 0.154 in, 60°"
+
+test "an arrow key that stalls after its Esc doesn't change the joint" {
+  expect values_after([each("", "1"), "\x1b", each("[B", "[A", "OA", "OB")]) == first_values
+}
+
+test "Esc cancels a prompt or leaves the help at once, and a B after it is a nudge" {
+  expect values_after([each("1", "?"), "\x1b", "B"], each(60ms, 300ms))
+    == "4.5 in, 2.5 in, 0.154 in, 60°"
+}
