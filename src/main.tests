@@ -70,3 +70,12 @@ test "Esc cancels a prompt or leaves the help at once, and a B after it is a nud
   expect values_after([each("1", "?"), "\x1b", "B"], each(60ms, 300ms))
     == "4.5 in, 2.5 in, 0.154 in, 60°"
 }
+
+test "no arrow key changes the joint, wherever and however long it stalls" {
+  (middle, last) = (each("[", "O"), each("A", "B", "C", "D"))
+  arrow = each("\x1b|{middle}{last}", "\x1b{middle}|{last}", "\x1b|{middle}|{last}")
+
+  // It's pressed twice, on the main screen, at a prompt or in the help, and then Esc leaves that.
+  keys = "{each("", "23", "?")}|{arrow}|{arrow}|\x1b"
+  expect values_after(keys.split('|').list(), each(20ms, 60ms, 5s)) == first_values
+}
