@@ -32,6 +32,7 @@ None.
 - While the line is back, the screen's heading, the sheet and each piece's page say "Line set back" and the amount, written as a size is. The help doesn't. A small window shows that whole or not at all, and gives no Line to cut without it.
 - While the line is back, the curve is drawn one row clear of it, whatever the cut's size. If that leaves no row for the marks' numbers, they're left out.
 - A nudge adds or subtracts exactly one step, in the unit that's shown, and doesn't move to a round number.
+- `A`, `B`, `C` or `D` straight after `[` or `O` does nothing, whatever the pause, since it may be the end of an arrow key. Esc acts at once, without waiting to see whether one follows.
 - Coarse steps are 1/8 in or 5 mm for a diameter, 0.01 in or 0.5 mm for the wall, and 5°. Fine steps are 0.005 in or 0.1 mm, 0.001 in or 0.05 mm, and 0.5°.
 - A typed length is kept to the nearest nanometer, and a typed angle to the nearest 0.01°. A decimal comma is refused.
 - A size is shown to four places at most, with ~ in front if that rounds it. The exact size is what's used.

@@ -38,13 +38,15 @@ const min_input_columns = 12
 // A value that's being typed.
 pub data Prompt { field: Field, text: Text = "" }
 
-// `notice` is about the last key, and goes away at the next one.
+// `notice` is about the last key, and goes away at the next one. `may_be_in_arrow` says that the
+// last key was [ or O.
 pub data State {
   app: App = App.new(),
   shows_table: Bool = true,
   shows_help: Bool = false,
   prompt: Prompt? = none,
   notice: Run? = none,
+  may_be_in_arrow: Bool = false,
 }
 
 // The small letter makes a value smaller, the capital makes it larger, and the digit asks for it.
@@ -59,13 +61,21 @@ table keys_of(field: Field) -> (Char, Char, Char) {
 pub fn show(edit state: State) {
   ui.intercept_keys(event => {
     if event is :key(_, _) { state.notice = none }
-    false
+    state.ends_split_arrow(event)
   })
 
   if state.shows_help { return help_screen(edit state) }
   if state.prompt is none { handle_keys(edit state) }
 
   ui.with_size((columns, rows) => joint_screen(edit state, columns, rows))
+}
+
+// An arrow key is sent as Esc, then [ or O, and then A, B, C or D. If the connection stalls, those
+// arrive as keys of their own, and the last has to be dropped or it could nudge a value. The
+// modifiers don't matter, since Esc and [ together read as Alt-[.
+fn State.ends_split_arrow(edit self, event: tui.Event) -> Bool {
+  was_in_arrow = replace(edit @may_be_in_arrow, event is :key(:char('[' | 'O'), _))
+  was_in_arrow and event is :key(:char('A'..='D'), _)
 }
 
 fn joint_screen(edit state: State, columns: Size, rows: Size) {

@@ -88,6 +88,12 @@ test "the arrows step through the marks" {
   expect screen_after(down + down + up) == screen_after(right)
 }
 
+test "only the letter straight after [ or O is taken for the end of an arrow" {
+  (keys, same_as) = each(("[BB", "B"), ("OAA", "A"), ("[[A", ""), ("[MB", "MB"), ("[b", "b"))
+  expect screen_after(keys) == screen_after(same_as)
+  expect screen_after(down + "B") == screen_after("B" + down)
+}
+
 test "the measurements follow the edge" {
   expect says(screen_after(""), "Grind outside edge back 0.089 in")
   expect says(screen_after("e" + right.repeat(8)), "Line to cut 1.371 in (1 3/8) Grind inside edge")
