@@ -116,6 +116,13 @@ pub fn Template.last_text(self) -> (Text, Text) {
   (lines[..start].join("\n"), lines[start..].join("\n") + "\n")
 }
 
+// Returns the words of one of the template's steps, however they're wrapped, in small letters.
+pub fn Template.step(self, name: Str) -> Text {
+  steps = @last_text().0.replace("\n ", " ")
+  step = steps.lines().first_where(line => line.starts_with(name)) else panic("there's no {name}")
+  step.words().list()[1..].join(" ").lower_ascii()
+}
+
 // Checks all that's promised of a template.
 pub fn Template.check(self, joint: Model) {
   for paper in @papers { check_paper(paper, joint) }

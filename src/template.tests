@@ -153,6 +153,14 @@ test "the last pages say how to use the pieces, before the sheet" {
     == "Check Join Wrap Trace"
 }
 
+test "Join says to label nine pieces of one size before they're trimmed" {
+  template = checked(Model { ..pipes(12_750, 8625, 322, 30), is_metric: each(false, true) })
+  expect template.pieces.size == 9 and template.pieces.count(piece => piece.words.is_empty()) == 6
+  (before, after) = template.step("Join").cut_text("trim")
+  expect before.contains("write each piece's row and column on its back, inside the border")
+  expect after is not none
+}
+
 test "they have the warning" {
   (_, text) = checked(Model { ..pipes(4500, 4500, 237, 90), fits_inside: false }).last_text()
   expect text.contains("A flat bevel would hold the branch 0.262 in off the main.")
