@@ -149,7 +149,19 @@ pub fn Template.check(self, joint: Model) {
 
   joint.check_cut(@cut())
   @check_numbers(joint)
+  @check_trimming()
   joint.check_sheet(@last_text().1)
+}
+
+// Trimming throws away all that's outside the borders, so the steps have to use it before then.
+fn Template.check_trimming(self) {
+  steps = @last_text().0.lower_ascii()
+  (untrimmed, _) = steps.cut_text("trim")
+  for needed in ["bar", "row", "column"] {
+    survives =
+      @pieces.all(piece => piece.words.any(words => words.text.lower_ascii().contains(needed)))
+    expect survives or untrimmed.contains(needed)
+  }
 }
 
 // Each mark's line has to cross the piece as far as the cut, and there may be no other thin line.
