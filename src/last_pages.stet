@@ -31,8 +31,9 @@ pub fn draw(cut: Cut, count: MarkCount, unit: Unit) -> List<Page> {
 fn steps(paper: Paper) -> Text {
   """
     Check  Print at 100%. Both bars on each piece's page must measure {paper.bar_name}, or print again.
-    Join   Trim to the borders. Butt the pieces with no overlap and tape them, with row 1 at the
-           bottom and column 1 at the left. Cut along the heavy line, and keep the side with the band.
+    Join   Write each piece's row and column on its back, inside the border. Then trim to the borders.
+           Butt the pieces with no overlap and tape them, with row 1 at the bottom and column 1 at the
+           left. Cut along the heavy line, and keep the side with the band.
     Wrap   Draw the line of step 1 below. Wrap the strip print side out, with the top of the band on
            that line, the cut toward the pipe's end, and mark 0 meeting itself at the throat.
     Trace  Trace along the cut and tick each mark, in place of steps 2 and 3. Go on from step 4.
