@@ -161,6 +161,13 @@ test "Join says to label nine pieces of one size before they're trimmed" {
   expect after is not none
 }
 
+test "Wrap says to match the line at both ends, and to center a gap" {
+  wrap =
+    checked(Model { ..pipes(12_750, 8625, 322, 30), is_metric: each(false, true) }).step("Wrap")
+  expect wrap.contains("match the top of the band to the line at both ends of the strip")
+  expect wrap.contains("no allowance for the paper's thickness, so center any gap on the throat")
+}
+
 test "they have the warning" {
   (_, text) = checked(Model { ..pipes(4500, 4500, 237, 90), fits_inside: false }).last_text()
   expect text.contains("A flat bevel would hold the branch 0.262 in off the main.")
