@@ -1,5 +1,6 @@
 // Does with a printed template what a welder would: trims its pieces, joins them and measures them.
 // It goes only by the paper and the model. Lengths are in millimeters.
+import math { pi }
 import ./model { Model }
 import ./printout { Area, Paper, Path, Spot, Words }
 
@@ -150,6 +151,7 @@ pub fn Template.check(self, joint: Model) {
   joint.check_cut(@cut())
   @check_numbers(joint)
   @check_trimming()
+  @check_wrapping(joint)
   joint.check_sheet(@last_text().1)
 }
 
@@ -162,6 +164,19 @@ fn Template.check_trimming(self) {
       @pieces.all(piece => piece.words.any(words => words.text.lower_ascii().contains(needed)))
     expect survives or untrimmed.contains(needed)
   }
+}
+
+// Wrap has to allow for what the strip does on a real branch.
+fn Template.check_wrapping(self, joint: Model) {
+  wrap = @step("Wrap")
+
+  // Card that's 0.3 mm thick has further to go than the pipe's own circumference.
+  gap = (joint.circumference() / 1e6 + pi * 0.3) - @pieces[@pieces.size - 1].area.right
+  if gap > 0.1 { expect wrap.contains("gap") and not wrap.contains("meet") }
+
+  // Paper on both sides of the line hides it, except at the strip's ends.
+  Area { bottom, top, .. } = @pieces[0].area
+  if bottom < 25.0 < top { expect wrap.contains("both ends") }
 }
 
 // Each mark's line has to cross the piece as far as the cut, and there may be no other thin line.
