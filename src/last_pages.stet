@@ -9,8 +9,10 @@ import ./units { Unit }
 
 // At this size a line can have 126 characters, and the widest table has about 100.
 const text_size = 3.4
-const line_spacing = 3.7
-const lines_per_page = 48
+const line_spacing = 3.6
+
+// This keeps the steps and a sheet of 16 marks on one page, even with both warnings.
+const lines_per_page = 50
 
 pub fn draw(cut: Cut, count: MarkCount, unit: Unit) -> List<Page> {
   claim every page in result { paper.names_edge(page, cut.edge) }
@@ -34,8 +36,9 @@ fn steps(paper: Paper) -> Text {
     Join   Write each piece's row and column on its back, inside the border. Then trim to the borders.
            Butt the pieces with no overlap and tape them, with row 1 at the bottom and column 1 at the
            left. Cut along the heavy line, and keep the side with the band.
-    Wrap   Draw the line of step 1 below. Wrap the strip print side out, with the top of the band on
-           that line, the cut toward the pipe's end, and mark 0 meeting itself at the throat.
+    Wrap   Draw the line of step 1 below. Wrap the strip print side out, with the cut toward the pipe's
+           end and mark 0 at the throat. Match the top of the band to the line at both ends of the strip.
+           The strip makes no allowance for the paper's thickness, so center any gap on the throat.
     Trace  Trace along the cut and tick each mark, in place of steps 2 and 3. Go on from step 4.
     """
 }
@@ -45,7 +48,7 @@ fn page_of(cut: Cut, lines: [Str]) -> Page {
 
   var page = paper.headed_page(cut.edge, "Steps and table of marks")
   for row, text in lines {
-    at = Point { x: margin, y: below_heading - 2.0 - F64(row) * line_spacing }
+    at = Point { x: margin, y: below_heading - F64(row) * line_spacing }
     page.labels.push(Label { text, at, size: text_size })
   }
 

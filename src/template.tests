@@ -178,6 +178,12 @@ test "with the warning and a setback, they still fit 16 marks on one page" {
   expect checked(joint).papers.size == 2 + 1
 }
 
+test "so they do with both warnings" {
+  template = checked(Model { ..model.twice_warned, is_metric: each(false, true) })
+  expect template.papers.size == template.pieces.size + 1
+  expect template.last_text().1.contains("Hollow the wall.\nThe grind at mark 0")
+}
+
 test "they run on for as long as the table does" {
   (count, pages) = each((8, 1), (16, 1), (24, 2), (48, 2), (72, 3))
   template = checked(Model { ..pipes(6625, 4500, 237, 45), count })
