@@ -191,6 +191,11 @@ test "they run on for as long as the table does" {
   expect template.last_text().1.lines().last()?.words().first() == "{count - 1}"
 }
 
+test "a page that the table runs on to has the warning too" {
+  template = template_for(Model { ..pipes(4500, 4500, 154, 90), fits_inside: false, count: 72 })
+  expect template.papers.last_items(3).all(paper => paper.text().contains("0.210 in off the main"))
+}
+
 test "the widest table fits across the page" {
   // The bore is so small that the cut is shallow, though Grind is kilometers long.
   joint = Model { main: 100_000_000_000, branch: 7_900_000_000, wall: 3_949_990_000, angle: 1 }
