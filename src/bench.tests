@@ -153,6 +153,9 @@ pub fn Template.check(self, joint: Model) {
   @check_trimming()
   @check_wrapping(joint)
   joint.check_sheet(@last_text().1)
+  for paper in @papers {
+    if paper.text().contains("Line to cut") { joint.check_warnings(paper.text()) }
+  }
 }
 
 // Trimming throws away all that's outside the borders, so the steps have to use it before then.
