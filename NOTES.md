@@ -56,6 +56,6 @@ None.
 - Each mark has a thin line from the back of the band to the cut. One that falls on a join is on both pieces' borders.
 - A mark's number is in the band, just right of its line, or just left if the piece ends too soon. Numbers that would run together are left out, and those marks' lines are gray.
 - The band says "KEEP THIS SIDE" on each of its pieces. On a narrow strip the words shrink, and then turn to run up the band. A strip under 3 mm around is too narrow to hold them, and one that's too narrow for a digit has no numbers.
-- After the pieces come the steps for using them, and then the whole text of the saved table. Where its rows run on to another page, their headings are repeated.
+- After the pieces come the steps for using them, and then the whole text of the saved table. Where its rows run on to another page, their headings and any warnings are repeated.
 - The Join step says to write each piece's row and column on its back, inside the border, before trimming.
 - The Wrap step says to match the top of the band to the line at both ends of the strip, and that there's no allowance for the paper's thickness, so any gap is to be centered on the throat.

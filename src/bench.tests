@@ -100,17 +100,18 @@ pub fn Template.summary(self) -> Text {
 }
 
 // Returns the steps for the template, and the sheet after them. Each later page has to repeat the
-// table's headings, and every line has to start at the same place, in type of one size.
+// warnings and the table's headings, and every line has to start at the same place, in type of one
+// size.
 pub fn Template.last_text(self) -> (Text, Text) {
   var lines = List<Text>()
   for page, paper in @papers[@pieces.size..] {
     body = paper.words.filter(words => words.font == "Courier").sorted_by(words => -words.at.y)
     expect body.all(words => is_near(words.at.x, 11.0) and is_near(words.size, 3.4))
-    if page > 0 {
-      expect body[0].text.starts_with("Mark  Degrees") and lines.has(body[0].text)
-    }
-
-    lines += body[min(page, 1)..].map(words => words.text)
+    texts = body.map(words => words.text)
+    repeated = lines.filter(line => model.is_warning(line) or line.starts_with("Mark  Degrees"))
+    expect page == 0 or repeated.any(line => line.starts_with("Mark  Degrees"))
+    expect texts[..repeated.size] == repeated
+    lines.extend(texts[repeated.size..])
   }
 
   start = lines.find_where(line => line.starts_with("Pipe saddle")) else panic("there's no sheet")

@@ -20,11 +20,13 @@ pub fn draw(cut: Cut, count: MarkCount, unit: Unit) -> List<Page> {
   text = "{steps(paper.for_unit(unit))}\n\n{sheet.bench_sheet(cut, count, unit)}"
   lines = text.lines()
 
-  // Only the table's rows run on to a later page, so each of those starts with their headings.
-  headings = lines[lines.size - count - 1]
+  // Only the table's rows run on to a later page, so each of those starts with the warnings and
+  // the rows' headings.
+  warnings = sheet.warnings(cut, marks.measure(cut, count), unit)
+  repeated = warnings.map(warning => warning[..]) + [lines[lines.size - count - 1]]
   var pages: List<Page> = [page_of(cut, lines.first_items(lines_per_page))]
-  for rows in lines[min(lines_per_page, lines.size)..].chunks(lines_per_page - 1) {
-    pages.push(page_of(cut, [headings] + rows))
+  for rows in lines[min(lines_per_page, lines.size)..].chunks(lines_per_page - repeated.size) {
+    pages.push(page_of(cut, (copy repeated) + rows))
   }
 
   pages

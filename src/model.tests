@@ -287,6 +287,8 @@ pub fn Model.check_overall_lengths(self, edit reader: Reader) {
   reader.skip(@symbol())
 }
 
+pub fn is_warning(line: Str) -> Bool { line.starts_with("A flat") or line.starts_with("The grind") }
+
 // Checks that `text` has every warning that's due, and no other.
 pub fn Model.check_warnings(self, text: Str) {
   @check_hollow_warning(text)

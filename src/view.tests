@@ -826,8 +826,6 @@ fn gives_the_cut(screen: Str) -> Bool {
   ["●", "┴", "Tocut", "Linetocut"].any(part => squeezed(screen).contains(part))
 }
 
-fn is_warning(line: Str) -> Bool { line.starts_with("A flat") or line.starts_with("The grind") }
-
 // Checks a large window's warnings against the model. At this width, each height has to have all of
 // them if it gives the cut, and may never have just a part of one.
 fn check_warnings_at(columns: Size, joint: Model, keys: Str) {
@@ -837,7 +835,7 @@ fn check_warnings_at(columns: Size, joint: Model, keys: Str) {
   session.resize(large)
   whole = render(edit session, edit state).text()
   joint.check_warnings(whole)
-  due = whole.lines().filter(is_warning).map(line => line.trim())
+  due = whole.lines().filter(model.is_warning).map(line => line.trim())
 
   for rows in 1..=18 + 400 / (columns + 3) {
     session.resize((columns, rows))
@@ -954,7 +952,7 @@ test "a window leaves things out in the order that NOTES.md gives" (seed: u64) {
 
   joint = [Model {}, odd, model.random_joint(seed), model.twice_warned][rng.below(4)]
   session.send_keys(keys_for(joint, rng.below(joint.count)) + ["", "s", "p", "1x\r"][rng.below(4)])
-  due = render(edit session, edit state).text().lines().filter(is_warning).map(squeezed)
+  due = render(edit session, edit state).text().lines().filter(model.is_warning).map(squeezed)
 
   for columns in [9 + rng.below(12), 20 + rng.below(80), 60] {
     for rows in 1..=16 + 300 / columns {
