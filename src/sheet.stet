@@ -75,6 +75,15 @@ pub fn instructions(edge: Edge) -> Text {
 
 // Returns every warning that's due. Whatever gives a Line to cut has to give all of them with it.
 pub fn warnings(cut: Cut, measured: [Mark], unit: Unit) -> List<Text> {
+  spec hollow = if hollow_warning(measured, unit) is some(text) { [text] } else { [] }
+
+  // The one about the line comes last, and depends on neither the unit nor the marks.
+  claim if cut.setback > 0 and cut.edge is :inside and cut.bevel(0.0) >= cut.setback {
+    result == hollow + [line_warning]
+  } else {
+    result == hollow
+  }
+
   var due = List<Text>()
   if hollow_warning(measured, unit) is some(text) { due.push(text) }
   if cut.grinds_off_line() { due.push(line_warning) }
@@ -82,6 +91,8 @@ pub fn warnings(cut: Cut, measured: [Mark], unit: Unit) -> List<Text> {
 }
 
 fn hollow_warning(measured: [Mark], unit: Unit) -> Text? {
+  claim (result is none) == (marks.standoff(measured) is none)
+
   gap = "{unit.measurement(try marks.standoff(measured))} {unit.symbol}"
   "A flat bevel would hold the branch {gap} off the main. Hollow the wall."
 }
