@@ -46,6 +46,13 @@ fn main() {
   wait_for(terminal, edit screen, "Line set back 25 mm")
   if not io.read_text("saddle-2.txt").contains(" 572957814.3 ") { panic("mark 36 didn't grow") }
 
+  // With the inside edge fitted the grind reaches the line. An arrow that stalls changes nothing.
+  terminal.add("e\x1b".bytes)
+  wait_for(terminal, edit screen, "The grind at mark 0 takes off the line.")
+  _ = tasks.sleep(300ms)
+  terminal.add("[Ae".bytes)
+  wait_for(terminal, edit screen, "A flat bevel would hold the branch 895868.2 mm off the main.")
+
   // That's far too large for a template. The next joint's has the most pieces that one can, with
   // the line at the throat or set back.
   terminal.add("rp".bytes)
