@@ -7,7 +7,7 @@ const least_hollow_to_warn_of = inch / 32
 
 pub type MarkCount = Int where 8 <= it <= 72
 
-// The counts that NOTES.md offers.
+// The counts that README.md offers.
 pub spec fn is_offered(count: Int) -> Bool { count is 8 | 12 | 16 | 24 | 36 | 48 | 72 }
 
 // Whether `larger` is the next count that's offered after `smaller`.

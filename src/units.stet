@@ -42,7 +42,7 @@ spec fn read_decimal(text: [u8], places: Size) -> Int? {
   (try text[..point].parse_digits(10)) * 10.power(places) + try text[point + 1..].parse_digits(10)
 }
 
-// The rounding that NOTES.md gives, as a step in nanometers and as a number of places. They're
+// The rounding that README.md gives, as a step in nanometers and as a number of places. They're
 // written out, so that they don't depend on the code's constants.
 spec fn Unit.promised_step(self) -> Int {
   if self is :inches { 25_400 } else { 100_000 }
