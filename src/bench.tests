@@ -1,6 +1,5 @@
 // Does with a printed template what a welder would: trims its pieces, joins them and measures them.
 // It goes only by the paper and the model. Lengths are in millimeters.
-import math { pi }
 import ./model { Model }
 import ./printout { Area, Paper, Path, Spot, Words }
 
@@ -152,7 +151,7 @@ pub fn Template.check(self, joint: Model) {
   joint.check_cut(@cut())
   @check_numbers(joint)
   @check_trimming()
-  @check_wrapping(joint)
+  @check_wrapping()
   joint.check_sheet(@last_text().1)
   for paper in @papers {
     if paper.text().contains("Line to cut") { joint.check_warnings(paper.text()) }
@@ -171,12 +170,11 @@ fn Template.check_trimming(self) {
 }
 
 // Wrap has to allow for what the strip does on a real branch.
-fn Template.check_wrapping(self, joint: Model) {
+fn Template.check_wrapping(self) {
   wrap = @step("Wrap")
 
-  // Card that's 0.3 mm thick has further to go than the pipe's own circumference.
-  gap = (joint.circumference() / 1e6 + pi * 0.3) - @pieces[@pieces.size - 1].area.right
-  if gap > 0.1 { expect wrap.contains("gap") and not wrap.contains("meet") }
+  // Paper of any thickness has further to go than the pipe's circumference, so it leaves a gap.
+  expect wrap.contains("gap") and not wrap.contains("meet")
 
   // Paper on both sides of the line hides it, except at the strip's ends.
   Area { bottom, top, .. } = @pieces[0].area

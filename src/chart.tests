@@ -1,18 +1,11 @@
 import random
-import ./joint { Dimensions, Joint }
+import ./from_model { cut_for }
 import ./model { Model }
 import ./units { degree, inch }
 
 fn picture(angle: Int, selected: Size, size: (Int, Int), setback: Setback = 0) -> Text {
-  dimensions = Dimensions {
-    main: 2 * inch,
-    branch: 2 * inch,
-    wall: inch / 8,
-    angle: angle * degree,
-  }
-
-  joint = Joint(dimensions) catch _ { panic("it can be made") }
-  cut = Cut { joint, edge: :outside, setback }
+  pipes = Model { main: 2 * inch, branch: 2 * inch, wall: inch / 8, fits_inside: false }
+  cut = cut_for(Model { ..pipes, angle: angle * degree, setback })
   var frame = Frame.new(size)
   draw(edit frame, cut, marks.measure(cut, 8), selected, :inches)
   frame.text()
@@ -70,10 +63,7 @@ test "a frame that's too small is left blank" {
 test "the curve and the marks' numbers are where the model puts them" (seed: u64) {
   var rng = random.new(seed)
   expected = model.random_joint(seed)
-  Model { main, branch, wall, angle, count, .. } = expected
-  joint = Joint(Dimensions { main, branch, wall, angle })
-  edge: cut.Edge = if expected.fits_inside { :inside } else { :outside }
-  cut = Cut { joint, edge, setback: expected.setback }
+  (cut, count) = (cut_for(expected), expected.count)
   selected = rng.below(count)
 
   // A line that's set back is one row further down, and the curve has the same 28 rows above that.

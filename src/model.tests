@@ -56,6 +56,17 @@ pub fn random_awkward_joint(seed: u64) -> Model {
   }
 }
 
+// Two 4 in Schedule 40 pipes at a right angle, which are 4.5 in across with a wall of 0.237 in.
+// With the outside edge fitted, they need the Hollow warning.
+pub const equal_pipes = Model {
+  branch: 114_300_000,
+  wall: 6_019_800,
+  angle: 9000,
+  fits_inside: false,
+}
+
+pub const thin_equal_pipes = Model { ..equal_pipes, wall: 3_911_600 }  // 0.154 in
+
 // A joint that needs both warnings, with any number of marks.
 pub const twice_warned = Model {
   main: 168_275_000,
@@ -67,7 +78,7 @@ pub const twice_warned = Model {
 
 // Joints at the limits of every value, and a common one whose longest point is at its sides.
 pub const odd_joints: List<Model> = [
-  Model { branch: 114_300_000, wall: 6_019_800, angle: 9000 },
+  Model { ..equal_pipes, fits_inside: true },
   Model { main: 3, branch: 3, wall: 1, angle: 1 },
   Model { main: largest, branch: 3, wall: 1, angle: 17_999 },
   Model { main: largest, branch: largest, wall: 1, angle: 1, count: 72 },
@@ -397,7 +408,7 @@ pub fn Model.check_sheet(self, sheet: Str) {
 
 test "the model agrees with a joint that was worked out by hand" {
   // For equal pipes at a right angle, the inside edge's sides are R - √(R² - r²) from the line.
-  model = odd_joints[0]
+  model = Model { ..equal_pipes, fits_inside: true }
   expect (model.greatest_depth() / 25.4e6 - 1.244_847_773).abs() < 1e-7
   expect (model.depth(4) - model.greatest_depth()).abs() < 1.0 and model.depth(8).abs() < 1.0
 }

@@ -1,15 +1,19 @@
-import ./joint { Dimensions, Joint }
-import ./model { Model }
-import ./units { degree, inch }
+import ./from_model { cut_for, unit_for }
+import ./model { Model, equal_pipes }
+import ./units { inch }
 
-fn sheet_of(edge: cut.Edge, unit: Unit) -> Text {
-  dimensions = Dimensions { main: 4 * inch, branch: 2 * inch, wall: inch / 4, angle: 45 * degree }
-  joint = Joint(dimensions) catch _ { panic("it can be made") }
-  bench_sheet(Cut { joint, edge }, 8, unit)
+fn sheet_for(joint: Model) -> Text { bench_sheet(cut_for(joint), joint.count, unit_for(joint)) }
+
+const round_sizes = Model {
+  main: 4 * inch,
+  branch: 2 * inch,
+  wall: inch / 4,
+  angle: 4500,
+  count: 8,
 }
 
 test "the sheet has all that's needed at the bench" {
-  expect sheet_of(:inside, :inches) == """
+  expect sheet_for(round_sizes) == """
     Pipe saddle template: INSIDE edge fitted
 
     Main OD           4 in
@@ -44,18 +48,10 @@ test "the sheet has all that's needed at the bench" {
 }
 
 test "the sheet follows the edge and the unit" {
-  sheet = sheet_of(:outside, :millimeters)
+  sheet = sheet_for(Model { ..round_sizes, fits_inside: false, is_metric: true })
   expect sheet.contains("OUTSIDE edge fitted") and not sheet.contains("INSIDE")
   expect sheet.contains("grind the inside edge") and sheet.contains("Main OD           101.6 mm")
   expect sheet.contains("   4      180    79.8         50.8    6.4")
-}
-
-fn sheet_for(wanted: Model) -> Text {
-  Model { main, branch, wall, angle, .. } = wanted
-  joint = Joint(Dimensions { main, branch, wall, angle }) catch _ { panic("it can be made") }
-  edge: Edge = if wanted.fits_inside { :inside } else { :outside }
-  cut = Cut { joint, edge, setback: wanted.setback }
-  bench_sheet(cut, wanted.count, if wanted.is_metric { :millimeters } else { :inches })
 }
 
 test "every number on the sheet is the model's, rounded" (seed: u64) {
@@ -82,7 +78,8 @@ test "a branch that's shaped as the sheet says seats, and loses no more than tha
 }
 
 test "the pipe's end leaves room for a cut that's longest at its sides" {
-  expect sheet_for(model.odd_joints[0]).contains("Line to pipe end  at least 1.245 in\n")
+  sheet = sheet_for(Model { ..equal_pipes, fits_inside: true })
+  expect sheet.contains("Line to pipe end  at least 1.245 in\n")
 }
 
 test "an angle above 90° gives the same sheet as 180° minus that angle" (seed: u64) {
@@ -90,9 +87,6 @@ test "an angle above 90° gives the same sheet as 180° minus that angle" (seed:
   sheets = [joint, Model { ..joint, angle: 18_000 - joint.angle }].map(sheet_for)
   expect sheets[0].cut_text("Circumference").1 == sheets[1].cut_text("Circumference").1
 }
-
-// Two 4 in Schedule 40 pipes at a right angle.
-const equal_pipes = Model { branch: 114_300_000, wall: 6_019_800, angle: 9000, fits_inside: false }
 
 // Returns the last cell of each mark's row.
 fn hollows(joint: Model) -> List<Text> {

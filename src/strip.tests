@@ -1,11 +1,5 @@
-import ./joint { Dimensions, Joint }
+import ./from_model { cut_for }
 import ./model { Model }
-
-pub fn cut_for(wanted: Model) -> Cut {
-  Model { main, branch, wall, angle, .. } = wanted
-  joint = Joint(Dimensions { main, branch, wall, angle }) catch _ { panic("it can be made") }
-  Cut { joint, edge: if wanted.fits_inside { :inside } else { :outside }, setback: wanted.setback }
-}
 
 fn check_strip(joint: Model) {
   strip = Strip(cut_for(joint))

@@ -1,13 +1,13 @@
 import ./bench { Template }
-import ./model { Model }
+import ./from_model { cut_for, unit_for }
+import ./model { Model, equal_pipes }
 import ./sheet
-import ./strip { cut_for }
 
 fn template_for(joint: Model) -> Template {
-  unit: Unit = if joint.is_metric { :millimeters } else { :inches }
-  file = document(cut_for(joint), joint.count, unit) catch _ { panic("it's too large") }
+  (cut, unit) = (cut_for(joint), unit_for(joint))
+  file = document(cut, joint.count, unit) catch _ { panic("it's too large") }
   template = Template(file)
-  expect template.last_text().1 == sheet.bench_sheet(cut_for(joint), joint.count, unit)
+  expect template.last_text().1 == sheet.bench_sheet(cut, joint.count, unit)
   template
 }
 
@@ -77,9 +77,8 @@ test "the higher strip can take another row" {
 }
 
 test "equal pipes come to a sharp point" {
-  joint = Model { ..pipes(4500, 4500, 237, 90), fits_inside: false }
-  (point, aside) = (each(0.25, 0.75), 1.0 / joint.strip().0)
-  expect depths(checked(joint), joint, [point - aside, point, point + aside], 2)
+  (point, aside) = (each(0.25, 0.75), 1.0 / equal_pipes.strip().0)
+  expect depths(checked(equal_pipes), equal_pipes, [point - aside, point, point + aside], 2)
     == "56.15 57.15 56.15"
 }
 
@@ -169,12 +168,12 @@ test "Wrap says to match the line at both ends, and to center a gap" {
 }
 
 test "they have the warning" {
-  (_, text) = checked(Model { ..pipes(4500, 4500, 237, 90), fits_inside: false }).last_text()
+  (_, text) = checked(equal_pipes).last_text()
   expect text.contains("A flat bevel would hold the branch 0.262 in off the main.")
 }
 
 test "with the warning and a setback, they still fit 16 marks on one page" {
-  joint = Model { ..pipes(4500, 4500, 237, 90), fits_inside: false, setback: 25_400_000 }
+  joint = Model { ..equal_pipes, setback: 25_400_000 }
   expect checked(joint).papers.size == 2 + 1
 }
 
@@ -192,7 +191,7 @@ test "they run on for as long as the table does" {
 }
 
 test "a page that the table runs on to has the warning too" {
-  template = template_for(Model { ..pipes(4500, 4500, 154, 90), fits_inside: false, count: 72 })
+  template = template_for(Model { ..model.thin_equal_pipes, count: 72 })
   expect template.papers.last_items(3).all(paper => paper.text().contains("0.210 in off the main"))
 }
 

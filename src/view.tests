@@ -99,8 +99,7 @@ test "the measurements follow the edge" {
   expect says(screen_after("e" + right.repeat(8)), "Line to cut 1.371 in (1 3/8) Grind inside edge")
 }
 
-// The keys for two 4 in Schedule 40 pipes at a right angle, with the outside edge fitted.
-const equal_pipes = "24.5\r3.237\r490\re"
+const equal_pipes = keys_for(model.equal_pipes, 0)
 
 test "Hollow comes after Grind, in the same form" {
   keys = equal_pipes + right.repeat(4)
@@ -127,7 +126,8 @@ test "it comes and goes with the joint, and not with the unit" {
 }
 
 test "a small window has the warning with the Line to cut" {
-  screen = screen_after("24.5\r490\re", each((80, 17), (200, 17), (59, 24), (40, 12), (80, 24)))
+  keys = keys_for(model.thin_equal_pipes, 0)
+  screen = screen_after(keys, each((80, 17), (200, 17), (59, 24), (40, 12), (80, 24)))
   expect says(screen, "A flat bevel would hold the branch 0.210 in off the main. Hollow the wall.")
   expect says(screen, "Mark 0 at 0° Around 0.000 in (0) Line to cut 0.000 in (0)")
 }
@@ -855,7 +855,7 @@ test "no window gives the cut without every warning that's due, or shows part of
 }
 
 test "so it is at every size from 1 by 1 up" {
-  joint = each(Model { branch: 114_300_000, angle: 9000, fits_inside: false }, model.twice_warned)
+  joint = each(model.thin_equal_pipes, model.twice_warned)
   check_warnings_at(each(1..=80), joint, "")
 }
 
