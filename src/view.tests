@@ -1,27 +1,13 @@
-// A Session runs the view with no terminal.
 import io
 import random
 import system { FakeDisk }
-import ./bench { Template }
 import ./model { Model }
+import ./window {
+  Window, down, equal_pipes_keys, gives_the_cut, keys_for, large, left, line_warning, right,
+  saved_template, says, screen_after, squeezed, up,
+}
 
 with Fs, Disk, FileInfo, FileControl = FakeDisk.new()
-
-// Returns a screen of this size after these keys are typed.
-fn frame_after(keys: Str, size: (Int, Int) = (80, 24)) -> tui.Frame {
-  var state = State {}, session = ui.Session.new(size)
-  session.send_keys(keys)
-  render(edit session, edit state)
-}
-
-fn render(edit session: ui.Session, edit state: State) -> tui.Frame {
-  session.render((edit provider) => with ui.View = edit provider { show(edit state) })
-}
-
-fn screen_after(keys: Str, size: (Int, Int) = (80, 24)) -> Text { frame_after(keys, size).text() }
-
-// Returns whether the screen has these words, however they're spaced or wrapped.
-fn says(screen: Str, words: Str) -> Bool { screen.words().list().join(" ").contains(words) }
 
 test "each value has its own pair of keys" {
   expect says(screen_after(""), "Main OD 4.5 in b/B Branch OD 2.375 in w/W Wall 0.154 in")
@@ -73,11 +59,6 @@ test "a nudge out of range is explained until the next key" {
   expect not says(screen_after("a".repeat(13) + "A"), "has to stay")
 }
 
-const right = "\x1b[C"
-const left = "\x1b[D"
-const up = "\x1b[A"
-const down = "\x1b[B"
-
 test "the arrows step through the marks" {
   expect says(screen_after(""), "Mark 0 at 0° Around 0.000 in (0) Line to cut 0.000 in (0)")
   expect says(
@@ -99,17 +80,15 @@ test "the measurements follow the edge" {
   expect says(screen_after("e" + right.repeat(8)), "Line to cut 1.371 in (1 3/8) Grind inside edge")
 }
 
-const equal_pipes = keys_for(model.equal_pipes, 0)
-
 test "Hollow comes after Grind, in the same form" {
-  keys = equal_pipes + right.repeat(4)
+  keys = equal_pipes_keys + right.repeat(4)
   expect says(screen_after(keys), "Grind inside edge back 1.005 in (1) Hollow 0.262 in (1/4)")
   expect says(screen_after(keys + "u"), "Grind inside edge back 25.5 mm Hollow 6.6 mm")
 }
 
 test "the warning is there in either unit, whichever mark is selected" {
   (unit, gap) = each(("", "0.262 in"), ("u", "6.6 mm"))
-  screen = screen_after(equal_pipes + unit + right.repeat(each(0..16)))
+  screen = screen_after(equal_pipes_keys + unit + right.repeat(each(0..16)))
   expect screen.contains("A flat bevel would hold the branch {gap} off the main. Hollow the wall.")
   expect screen.contains("●") and screen.contains("To cut") and screen.contains("s save")
 }
@@ -117,9 +96,9 @@ test "the warning is there in either unit, whichever mark is selected" {
 test "it comes and goes with the joint, and not with the unit" {
   (keys, warns) = each(
     ("", false),
-    (equal_pipes + "e", false),
-    (equal_pipes + "24.195\r", false),
-    (equal_pipes + "24.2\r", true),
+    (equal_pipes_keys + "e", false),
+    (equal_pipes_keys + "24.195\r", false),
+    (equal_pipes_keys + "24.2\r", true),
     ("12\r22\r3.5\r450\r", true),
   )
   expect screen_after(keys + each("", "u")).contains("A flat bevel") == warns
@@ -133,7 +112,7 @@ test "a small window has the warning with the Line to cut" {
 }
 
 test "a joint that's refused has no Hollow and no warning" {
-  screen = screen_after(equal_pipes + "Bs")
+  screen = screen_after(equal_pipes_keys + "Bs")
   expect says(screen, "wider than the main by 0.125 in") and Fs.files.is_empty()
   expect not screen.contains("Hollow") and not screen.contains("flat bevel")
 }
@@ -151,7 +130,8 @@ test "the table is beside the curve until t hides it" {
 }
 
 test "the table scrolls to the selected mark" {
-  expect says(ui.highlighted_text(frame_after("NNNN" + left)), "71 7.358")
+  var window = Window("NNNN" + left)
+  expect says(ui.highlighted_text(window.frame()), "71 7.358")
 }
 
 test "a joint that can't be made has no measurements until it's mended" {
@@ -201,8 +181,6 @@ test "a save that fails says so" {
   expect says(screen_after("s"), "Not saved:") and not Fs.files.has("saddle-1.txt")
 }
 
-fn saved_template(number: Int) -> Template { Template(io.read_text("./saddle-{number}.pdf")) }
-
 test "p saves the template, on the paper for the unit" {
   expect says(screen_after("p"), "Saved the template as saddle-1.pdf. Print it at 100%.")
   expect says(screen_after("up"), "Saved the template as saddle-2.pdf. Print it at 100%.")
@@ -227,7 +205,7 @@ test "the same template is saved from any window and any mark" (columns: u8, row
 
 test "hiding the table changes neither the template nor the warning" {
   for keys in ["p", "tp"] {
-    expect says(screen_after(equal_pipes + keys), "0.262 in off the main")
+    expect says(screen_after(equal_pipes_keys + keys), "0.262 in off the main")
   }
 
   expect io.read_text("saddle-2.pdf") == io.read_text("saddle-1.pdf")
@@ -371,8 +349,6 @@ test "setting the line back can take a template over 100 pieces" {
     and saved_template(1).pieces.size == 100
 }
 
-const line_warning = "The grind at mark 0 takes off the line. Draw a second line further back."
-
 // The keys for a thick branch at 25°, whose Grind at the throat is over an inch.
 const long_grind = "112.75\r28.625\r3.5\r425\r"
 
@@ -459,10 +435,7 @@ test "the help gives each value's own step" {
 
 test "q quits from the help too, but not from a prompt" {
   (keys, quits) = each(("q", true), ("?q", true), ("1q", false))
-  var state = State {}, session = ui.Session.new((80, 24))
-  session.send_keys(keys)
-  _ = render(edit session, edit state)
-  expect session.has_quit() == quits
+  expect Window(keys).session.has_quit() == quits
 }
 
 test "a narrow window gives up the table before the curve" {
@@ -481,22 +454,19 @@ test "a window that has the overall lengths has room for the widest table" {
 }
 
 test "a long notice leaves room for the warning and the curve" {
-  var state = State {}, session = ui.Session.new((60, each(18, 19, 20)))
-  session.send_keys(each("", "r", "uru"))
-  session.send_keys("1100000mm\r2100000mm\r31000mm\r40.01\re" + each("", "u") + right.repeat(4))
-  _ = render(edit session, edit state)
-  state.complain("Not saved: {io.error("./saddle-1.txt", :unsupported).unquoted()}")
-  screen = render(edit session, edit state).text()
+  var window = Window(each("", "r", "uru"), (60, each(18, 19, 20)))
+  _ = window.press("1100000mm\r2100000mm\r31000mm\r40.01\re" + each("", "u") + right.repeat(4))
+  window.state.complain("Not saved: {io.error("./saddle-1.txt", :unsupported).unquoted()}")
+  screen = window.frame().text()
   expect says(screen, "Hollow the wall. Not saved:") and says(screen, "doesn't support that")
   expect screen.contains("●") and screen.contains("To cut")
 }
 
 test "with both warnings, the keys and the overall lengths give way before the curve" {
-  var state = State {}, session = ui.Session.new((60, each(18..=22)))
-  session.send_keys(each("r", "ur") + "1100000mm\r2100000mm\r31000mm\r40.01\r" + right.repeat(3))
-  _ = render(edit session, edit state)
-  state.complain("Not saved: {io.error("./saddle-1.txt", :unsupported).unquoted()}")
-  screen = render(edit session, edit state).text()
+  var window = Window(each("r", "ur"), (60, each(18..=22)))
+  _ = window.press("1100000mm\r2100000mm\r31000mm\r40.01\r" + right.repeat(3))
+  window.state.complain("Not saved: {io.error("./saddle-1.txt", :unsupported).unquoted()}")
+  screen = window.frame().text()
   expect says(screen, "Hollow the wall. {line_warning} Not saved:")
   expect screen.contains("●") and screen.contains("To cut")
 }
@@ -533,14 +503,13 @@ test "a small window shows what's being typed" {
 }
 
 test "a prompt keeps its text while a resize moves its input to another row" {
-  var state = State {}, session = ui.Session.new((80, 24))
+  var window = Window("")
   for (keys, size) in [("22", (80, 24)), (" 7", (16, 24)), ("/8", (80, 24)), ("\r", (80, 1))] {
-    session.resize(size)
-    session.send_keys(keys)
-    _ = render(edit session, edit state)
+    window.session.resize(size)
+    _ = window.press(keys)
   }
 
-  expect state.prompt is none and state.app.dimensions.branch == 73_025_000
+  expect window.state.prompt is none and window.state.app.dimensions.branch == 73_025_000
 }
 
 test "a small window doesn't cut a digit off a value" {
@@ -594,10 +563,10 @@ test "whatever is typed, the edge is shown, and only a joint that can be made ha
   extra_columns: u8,
   extra_rows: u8,
 ) {
-  var state = State {}, session = ui.Session.new((20 + Int(extra_columns), 2 + extra_rows / 4))
+  var window = Window("", (20 + Int(extra_columns), 2 + extra_rows / 4))
   for choice in choices.first_items(40) {
-    session.send_keys(strokes[choice % strokes.size])
-    screen = render(edit session, edit state).text()
+    screen = window.press(strokes[choice % strokes.size])
+    state = window.state
     expect screen.starts_with(
       if state.app.edge is :inside { " INSIDE edge" } else { " OUTSIDE edge" }
     )
@@ -611,25 +580,6 @@ test "whatever is typed, the edge is shown, and only a joint that can be made ha
     expect not screen.contains("can't be cut")
   }
 }
-
-// Returns the keys that set up this joint from the start, and select this mark.
-fn keys_for(joint: Model, mark: Size) -> Text {
-  var keys = "4{joint.angle}/100\r"
-  for (digit, size) in [(1, joint.main), (2, joint.branch), (3, joint.wall)] {
-    keys += "{digit}{size / 1_000_000}.{(size % 1_000_000).zero_pad(6)}mm\r"
-  }
-
-  if not joint.fits_inside { keys += "e" }
-  if joint.setback > 0 {
-    keys += if joint.setback == 25_000_000 { "uru" } else { "r" }
-  }
-
-  if joint.is_metric { keys += "u" }
-  keys + "nn" + "N".repeat(model.counts.count(count => count < joint.count)) + right.repeat(mark)
-}
-
-// A window that has room for everything, with 72 marks and the longest numbers.
-const large = (120, 90)
 
 // Checks the row of the table that this line ends with, and returns its mark.
 fn check_row(line: Str, joint: Model) -> Int {
@@ -756,19 +706,16 @@ test "any keys, in a window that keeps changing size, do just what the model say
     joint: if rng.below(2) == 0 { Model {} } else { model.random_joint(seed) },
   }
 
-  var state = State {}, session = ui.Session.new(large)
-  session.send_keys(keys_for(expected.joint, 0))
+  var window = Window(keys_for(expected.joint, 0), (rng.below(90), rng.below(30)))
   for _ in 0..25 {
     key = presses[rng.below(presses.size)]
     expected.press(key)
-    session.resize((rng.below(90), rng.below(30)))
-    session.send_keys(key)
-    _ = render(edit session, edit state)
+    window.session.resize((rng.below(90), rng.below(30)))
+    _ = window.press(key)
   }
 
-  session.resize(large)
-  if not expected.shows_table { session.send_keys("t") }
-  screen = render(edit session, edit state).text()
+  window.session.resize(large)
+  screen = window.press(if expected.shows_table { "" } else { "t" })
   expect says(screen, if expected.is_fine { "f coarse steps" } else { "f fine steps" })
 
   Model { main, branch, wall, angle, .. } = expected.joint
@@ -779,8 +726,6 @@ test "any keys, in a window that keeps changing size, do just what the model say
     expect says(screen, "can't be cut") and not screen.contains("Around")
   }
 }
-
-fn squeezed(text: Str) -> Text { text.words().list().join("") }
 
 // Checks that if any of a measurement is on the screen, then all of it is, with no number split.
 fn check_whole(screen: Str, label: Str, reading: Str) {
@@ -794,14 +739,12 @@ test "in every small window, a measurement is shown whole or not at all" {
     (right.repeat(3), "1.399 in (1 13/32)", "0.614 in (5/8)", "0.000 in (0)", "0.000 in (0)"),
     ("u" + right, "11.8 mm", "2.2 mm", "1.8 mm", "0.0 mm"),
   )
-  var state = State {}, session = ui.Session.new(large)
-  session.send_keys(keys + each("", "1", "1x\r"))
   columns = each(1..=72)
+  var window = Window(keys + each("", "1", "1x\r"), (columns, 1))
 
   // A narrow window needs more rows before it has room for any.
   for rows in 1..=12 + 240 / (columns + 3) {
-    session.resize((columns, rows))
-    screen = render(edit session, edit state).text()
+    screen = window.resize((columns, rows))
     check_whole(screen, "Around", around)
     check_whole(screen, "Line to cut", depth)
     check_whole(screen, "Grind", "outside edge back {grind}")
@@ -811,35 +754,24 @@ test "in every small window, a measurement is shown whole or not at all" {
 
 test "a small window shows the setback whole or not at all, and no Line to cut without it" {
   (keys, amount) = each(("r", "1 in"), ("ur", "25 mm"), ("uru", "~0.9843 in"))
-  var state = State {}, session = ui.Session.new(large)
-  session.send_keys(keys + each("", "1x\r", "?"))
   columns = each(1..=72)
+  var window = Window(keys + each("", "1x\r", "?"), (columns, 1))
   for rows in 1..=8 + 300 / (columns + 3) {
-    session.resize((columns, rows))
-    screen = render(edit session, edit state).text()
+    screen = window.resize((columns, rows))
     if squeezed(screen).contains("Line") { expect says(screen, "Line set back {amount}") }
   }
-}
-
-// Whether the screen has anything to cut by: the curve, the table or a Line to cut.
-fn gives_the_cut(screen: Str) -> Bool {
-  ["●", "┴", "Tocut", "Linetocut"].any(part => squeezed(screen).contains(part))
 }
 
 // Checks a large window's warnings against the model. At this width, each height has to have all of
 // them if it gives the cut, and may never have just a part of one.
 fn check_warnings_at(columns: Size, joint: Model, keys: Str) {
-  var state = State {}, session = ui.Session.new((80, 2))  // It's quicker to type in a small one.
-  session.send_keys(keys_for(joint, 0) + keys)
-  _ = render(edit session, edit state)
-  session.resize(large)
-  whole = render(edit session, edit state).text()
+  var window = Window(keys_for(joint, 0) + keys, (80, 2))  // It's quicker to type in a small one.
+  whole = window.resize(large)
   joint.check_warnings(whole)
   due = whole.lines().filter(model.is_warning).map(line => line.trim())
 
   for rows in 1..=18 + 400 / (columns + 3) {
-    session.resize((columns, rows))
-    screen = render(edit session, edit state).text()
+    screen = window.resize((columns, rows))
     for warning in due {
       is_begun = squeezed(screen).contains(squeezed(warning.first_bytes(6)))
       if gives_the_cut(screen) or is_begun { expect says(screen, warning) }
@@ -919,17 +851,15 @@ test "no message gives way to a less important line, and a value is whole or lef
   is_disk_full: Bool,
 ) {
   if is_disk_full { Fs.free_bytes = 0 }
-  var rng = random.new(seed), state = State {}, session = ui.Session.new(large)
-  session.send_keys(random_situation(edit rng, model.random_joint(seed)))
-  _ = render(edit session, edit state)
+  var rng = random.new(seed)
+  var window = Window(random_situation(edit rng, model.random_joint(seed)), large)
 
   columns = 9 + rng.below(if rng.below(2) == 0 { 20 } else { 80 })
   for rows in 1..=8 + 300 / columns {
-    session.resize((columns, rows))
-    screen = render(edit session, edit state).text()
+    screen = window.resize((columns, rows))
     has_lesser_lines = ["m/M", "Mark ", "quit"].any(word => screen.contains(word))
     var rows_needed = 0
-    for message in messages(state) {
+    for message in messages(window.state) {
       rows_needed += tui.wrap([Run { text: message }], columns).size
       if rows_needed <= rows or has_lesser_lines {
         expect squeezed(screen).contains(squeezed(message))
@@ -937,27 +867,27 @@ test "no message gives way to a less important line, and a value is whole or lef
     }
 
     for (keys, field) in [("m/M", Field.main), ("b/B", :branch), ("w/W", :wall), ("a/A", :angle)] {
-      value = field.write(field.value(state.app.dimensions), state.app.unit)
+      value = field.write(field.value(window.state.app.dimensions), window.state.app.unit)
       check_whole(screen, keys, "{field.label} {value}")
     }
   }
 }
 
 test "a window leaves things out in the order that NOTES.md gives" (seed: u64) {
-  var rng = random.new(seed), state = State {}, session = ui.Session.new(large)
+  var rng = random.new(seed)
   odd = Model {
     ..model.odd_joints[rng.below(model.odd_joints.size)],
     setback: model.setbacks[rng.below(model.setbacks.size)],
   }
 
   joint = [Model {}, odd, model.random_joint(seed), model.twice_warned][rng.below(4)]
-  session.send_keys(keys_for(joint, rng.below(joint.count)) + ["", "s", "p", "1x\r"][rng.below(4)])
-  due = render(edit session, edit state).text().lines().filter(model.is_warning).map(squeezed)
+  keys = keys_for(joint, rng.below(joint.count)) + ["", "s", "p", "1x\r"][rng.below(4)]
+  var window = Window(keys, large)
+  due = window.frame().text().lines().filter(model.is_warning).map(squeezed)
 
   for columns in [9 + rng.below(12), 20 + rng.below(80), 60] {
     for rows in 1..=16 + 300 / columns {
-      session.resize((columns, rows))
-      whole = squeezed(render(edit session, edit state).text())
+      whole = squeezed(window.resize((columns, rows)))
       screen = whole.replace("Hollowthewall", "")
 
       // Each part is only there if the next one is too.
