@@ -233,7 +233,9 @@ fn State.explain_range(edit self, field: Field) {
   @complain("{field.label} has to stay between 0 and {field.write(field.limit(), @app.unit)}.")
 }
 
-fn State.complain(edit self, message: Str) { @notice = Run { text: message, style: failure_style } }
+pub fn State.complain(edit self, message: Str) {
+  @notice = Run { text: message, style: failure_style }
+}
 
 fn draw(lines: [Line]) {
   for line in lines { ui.styled_text(line) }

@@ -2,9 +2,9 @@
 import io
 import extra/term_ui as ui
 import extra/tui
-import ./bench { Template }
-import ./model { Model }
-import ./view { State }
+import /src/bench { Template }
+import /src/model { Model }
+import /src/view { State }
 
 pub const right = "\x1b[C"
 pub const left = "\x1b[D"
