@@ -48,7 +48,7 @@ test "with the line set back, the same curve stands a row clear of it" {
     """
 }
 
-test "so it does however deep the cut is, and however short the frame" {
+test "the curve stands clear of a line that's set back, in any frame and for any depth of cut" {
   text = picture(each(1, 45, 90), each(0, 3), (60, each(3, 4, 5, 16, 90)), inch)
   lines = text.lines()
   line = lines.find_where(row => row.contains("─")) else panic("there's no line")

@@ -88,7 +88,7 @@ test "the fitted edge touches the main all the way around" (
   check_fit(cut_of(main, branch, max(branch * wall_share / 2001, 1), angle, edge))
 }
 
-test "so it does at the limits of every value" {
+test "the fitted edge touches the main at the limits of every value" {
   (main, branch, wall) = each(
     (3, 3, 1),
     (max_size, 3, 1),

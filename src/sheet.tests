@@ -59,7 +59,7 @@ test "every number on the sheet is the model's, rounded" (seed: u64) {
   joint.check_sheet(sheet_for(joint))
 }
 
-test "so it is at the limits of every value" {
+test "every number on the sheet is the model's, at the limits of every value" {
   joint = Model {
     ..each(model.odd_joints),
     fits_inside: each(true, false),
@@ -135,12 +135,12 @@ test "the sheet warns of the largest Hollow, in its own unit" {
   )
 }
 
-test "it doesn't warn where a flat bevel will do" {
+test "the sheet has no Hollow warning where a flat bevel will do" {
   sheet = sheet_for(each(Model {}, Model { ..equal_pipes, fits_inside: true }))
   expect not sheet.contains("flat bevel")
 }
 
-test "the warning goes by Hollow before it's rounded, in either unit" {
+test "the Hollow warning goes by Hollow before it's rounded, in either unit" {
   (thousandths, in_inches, warns) = each((4195, "0.031", false), (4200, "0.032", true))
   joint = Model { ..equal_pipes, branch: thousandths * inch / 1000, is_metric: each(false, true) }
   expect hollows(joint)[4] == if joint.is_metric { "0.8" } else { in_inches }

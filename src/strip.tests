@@ -25,7 +25,7 @@ test "each piece has its own part of the cut, and joined they have all of it" (s
   check_strip(model.random_printable_joint(seed))
 }
 
-test "so they do for the oddest joints" {
+test "the pieces join up into the whole cut, for the oddest joints" {
   check_strip(Model {
     ..each(model.odd_printable_joints),
     fits_inside: each(true, false),
@@ -33,7 +33,7 @@ test "so they do for the oddest joints" {
   })
 }
 
-test "so they do where the cut only touches a join, or the top of a full piece" {
+test "the pieces join up where the cut only touches a join, or the top of a full piece" {
   (size, angle) = each((250, 9000), (550, 9000), (250, 4500), (100, 4500))
   diameter = size * millimeter
   check_strip(Model { main: diameter, branch: diameter, angle, fits_inside: false })

@@ -22,7 +22,7 @@ test "all that's on the paper is the model's" (seed: u64) {
   _ = checked(model.random_printable_joint(seed))
 }
 
-test "so it is for the oddest joints" {
+test "all that's on the paper is the model's, for the oddest joints" {
   _ = checked(Model {
     ..each(model.odd_printable_joints),
     fits_inside: each(true, false),
@@ -70,7 +70,7 @@ test "the cut stands off a line that's set back" {
   expect depths(template, joint, [0.0, 0.5, 1.0]) == "25.4 55.7 25.4"
 }
 
-test "the higher strip can take another row" {
+test "setting the line back can add a row of pieces" {
   template = checked(Model { ..pipes(6625, 4500, 237, 45), setback: 25_400_000 })
   expect template.summary() == "4 of 179.5 by 76.3"
   expect template.papers[3].text().contains("Row 2 of 2, column 2 of 2")
@@ -167,30 +167,30 @@ test "Wrap says to match the line at both ends, and to center a gap" {
   expect wrap.contains("no allowance for the paper's thickness, so center any gap on the throat")
 }
 
-test "they have the warning" {
+test "the last pages have the Hollow warning" {
   (_, text) = checked(equal_pipes).last_text()
   expect text.contains("A flat bevel would hold the branch 0.262 in off the main.")
 }
 
-test "with the warning and a setback, they still fit 16 marks on one page" {
+test "the steps and 16 marks fit one page, with the Hollow warning and a setback" {
   joint = Model { ..equal_pipes, setback: 25_400_000 }
   expect checked(joint).papers.size == 2 + 1
 }
 
-test "so they do with both warnings" {
+test "the steps and 16 marks fit one page, with both warnings" {
   template = checked(Model { ..model.twice_warned, is_metric: each(false, true) })
   expect template.papers.size == template.pieces.size + 1
   expect template.last_text().1.contains("Hollow the wall.\nThe grind at mark 0")
 }
 
-test "they run on for as long as the table does" {
+test "the last pages run on for as long as the table does" {
   (count, pages) = each((8, 1), (16, 1), (24, 2), (48, 2), (72, 3))
   template = checked(Model { ..pipes(6625, 4500, 237, 45), count })
   expect template.papers.size == 2 + pages
   expect template.last_text().1.lines().last()?.words().first() == "{count - 1}"
 }
 
-test "a page that the table runs on to has the warning too" {
+test "a page that the table runs on to has the Hollow warning too" {
   template = template_for(Model { ..model.thin_equal_pipes, count: 72 })
   expect template.papers.last_items(3).all(paper => paper.text().contains("0.210 in off the main"))
 }

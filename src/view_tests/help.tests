@@ -31,14 +31,14 @@ test "the help gives each value's own step" {
   expect says(screen, "a A Angle smaller or larger, by {angle}")
 }
 
-test "the keys and the help give p, and the screen at 80 by 24 has lost nothing to it" {
+test "the keys and the help give p, and the keys leave room for 16 marks at 80 by 24" {
   screen = screen_after(each("", "f"))
   expect says(screen, "t table s save p template ? help q quit")
   expect screen.lines()[22].starts_with("←→") and screen.contains("  15   6.995   0.086")
   expect says(screen_after("?"), "p save a full-size template, to print and wrap, as a new PDF")
 }
 
-test "the keys and the help give r, and the screen at 80 by 24 loses nothing to it" {
+test "the keys and the help give r, and a setback takes no row at 80 by 24" {
   screen = screen_after(each("", "f") + each("", "r", "ru", "urue"))
   expect says(screen, "n/N mark count r setback t table s save p template ? help q quit")
   expect screen.lines()[22].starts_with("←→") and screen.contains("Circumference")

@@ -46,7 +46,7 @@ test "every number on the screen and in the file is the model's, for the joint t
   check_screen_and_file(joint, mark % joint.count)
 }
 
-test "so it is at the limits of every value" {
+test "every number on the screen and in the file is the model's, at the limits of every value" {
   joint = Model {
     ..each(model.odd_joints),
     fits_inside: each(true, false),
@@ -56,7 +56,7 @@ test "so it is at the limits of every value" {
   check_screen_and_file(joint, joint.count / 4)
 }
 
-test "and there with the line set back" {
+test "every number on the screen and in the file is the model's, at the limits with a setback" {
   joint = Model {
     ..each(model.odd_joints),
     fits_inside: each(true, false),

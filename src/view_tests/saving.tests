@@ -20,12 +20,12 @@ test "the same table is saved from a window of any size" (columns: u8, rows: u8)
   expect io.read_text("saddle-2.txt") == io.read_text("saddle-1.txt")
 }
 
-test "nothing is saved for a joint that can't be made" {
+test "no table is saved for a joint that can't be made" {
   expect says(screen_after("25\rs"), "Not saved: this joint can't be cut.")
   expect Fs.files.is_empty()
 }
 
-test "a save that fails says so" {
+test "a table that can't be written says so" {
   Fs.free_bytes = 0
   expect says(screen_after("s"), "Not saved:") and not Fs.files.has("saddle-1.txt")
 }
@@ -54,7 +54,7 @@ test "the same template is saved from any window and any mark" (columns: u8, row
   expect io.read_text("saddle-2.pdf") == io.read_text("saddle-1.pdf")
 }
 
-test "hiding the table changes neither the template nor the warning" {
+test "hiding the table changes neither the template nor the Hollow warning" {
   for keys in ["p", "tp"] {
     expect says(screen_after(equal_pipes_keys + keys), "0.262 in off the main")
   }
@@ -66,7 +66,7 @@ test "a template of 100 pieces is saved" {
   expect says(screen_after("162\r262\r3.5\r490\rp"), "Saved the template as saddle-1.pdf.")
 }
 
-test "a larger one is refused, and its table can still be saved" {
+test "a template of over 100 pieces is refused, and its table can still be saved" {
   keys = "148\r248\r3.5\rp"
   expect says(
     screen_after(keys),

@@ -30,7 +30,7 @@ test "r sets the line back 1 in, on the screen and on the sheet" {
   expect says(sheet, "8 180 3.731 3 23/32 2.193 2 3/16")
 }
 
-test "in millimeters, it's 25 mm" {
+test "in millimeters, r sets the line back 25 mm" {
   keys = "u1168.3\r2114.3\r36\r445\rr"
   expect lines_to_cut(keys, [0, 4, 8]) == "25.0 100.7 127.3"
   _ = screen_after(keys + "s")
@@ -44,7 +44,7 @@ test "the screen, the sheet and the piece's page say how far back the line is" {
   expect saved_template(1).pieces[0].offcut.text().lines().has("Line set back {amount}")
 }
 
-test "with the line at the throat, none of them says so" {
+test "with the line at the throat, nothing says that it's set back" {
   screen = screen_after(each("sp", "rrsp"))
   for text in [screen, io.read_text("saddle-1.txt"), io.read_text("saddle-1.pdf")] {
     expect not text.contains("Line set back")
@@ -56,7 +56,7 @@ test "the line stays back when the edge changes" {
   expect says(screen_after("re"), "Line to pipe end at least 2.373 in")
 }
 
-test "it stays back through a joint that can't be cut" {
+test "the line stays back through a joint that can't be cut" {
   keys = "24.625\r3.237\r490\rer"
   expect says(screen_after(keys), "can't be cut") and not screen_after(keys).contains("Line to")
   expect says(screen_after(keys), "Line set back 1 in")
@@ -64,12 +64,12 @@ test "it stays back through a joint that can't be cut" {
   expect says(screen_after(keys + "24.5\r"), "hold the branch 0.262 in off the main")
 }
 
-test "switching units leaves it where it is" {
+test "switching units leaves the line where it is" {
   expect lines_to_cut("ru", [0]) == "25.4" and lines_to_cut("uru", [0]) == "0.984"
   expect screen_after("ruu") == screen_after("r") and screen_after("rurr") == screen_after("ur")
 }
 
-test "r again puts it back at the throat" {
+test "r again returns the line to the throat" {
   _ = screen_after("sprrsp")
   expect io.read_text("saddle-2.txt") == io.read_text("saddle-1.txt")
   expect io.read_text("saddle-2.pdf") == io.read_text("saddle-1.pdf")

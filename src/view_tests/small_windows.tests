@@ -50,7 +50,7 @@ test "a narrow window gives up the table before the curve" {
   expect screen.contains("●") and not screen.contains("To cut")
 }
 
-test "so does a short one" {
+test "a short window gives up the table before the curve" {
   screen = screen_after("", (80, 7))
   expect screen.contains("●") or not screen.contains("To cut")
 }
@@ -60,7 +60,7 @@ test "a window that has the overall lengths has room for the widest table" {
   expect screen.contains("Circumference") and screen.contains("To cut")
 }
 
-test "a long notice leaves room for the warning and the curve" {
+test "a long notice leaves room for the Hollow warning and the curve" {
   var window = Window(each("", "r", "uru"), (60, each(18, 19, 20)))
   _ = window.press("1100000mm\r2100000mm\r31000mm\r40.01\re" + each("", "u") + right.repeat(4))
   window.state.complain("Not saved: {io.error("./saddle-1.txt", :unsupported).unquoted()}")
@@ -206,7 +206,7 @@ test "a small window shows the setback whole or not at all, and no Line to cut w
   }
 }
 
-test "whatever a window shows of the table, the overall lengths and the warning is the model's" (
+test "whatever a window shows of the table, the overall lengths and the warnings is the model's" (
   seed: u64,
 ) {
   var rng = random.new(seed)
@@ -237,7 +237,7 @@ test "whatever a window shows of the table, the overall lengths and the warning 
 
 // Warnings
 
-test "a small window has the warning with the Line to cut" {
+test "a small window has the Hollow warning with the Line to cut" {
   keys = keys_for(model.thin_equal_pipes, 0)
   screen = screen_after(keys, each((80, 17), (200, 17), (59, 24), (40, 12), (80, 24)))
   expect says(screen, "A flat bevel would hold the branch 0.210 in off the main. Hollow the wall.")
@@ -268,7 +268,7 @@ test "no window gives the cut without every warning that's due, or shows part of
   for columns in [1 + rng.below(20), 21 + rng.below(80)] { check_warnings_at(columns, joint, keys) }
 }
 
-test "so it is at every size from 1 by 1 up" {
+test "at every size from 1 by 1 up, the cut comes with every warning that's due, each whole" {
   joint = each(model.thin_equal_pipes, model.twice_warned)
   check_warnings_at(each(1..=80), joint, "")
 }

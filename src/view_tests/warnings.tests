@@ -7,14 +7,14 @@ with Fs, Disk, FileInfo, FileControl = FakeDisk.new()
 
 // The Hollow warning
 
-test "the warning is there in either unit, whichever mark is selected" {
+test "the Hollow warning is there in either unit, whichever mark is selected" {
   (unit, gap) = each(("", "0.262 in"), ("u", "6.6 mm"))
   screen = screen_after(equal_pipes_keys + unit + right.repeat(each(0..16)))
   expect screen.contains("A flat bevel would hold the branch {gap} off the main. Hollow the wall.")
   expect screen.contains("●") and screen.contains("To cut") and screen.contains("s save")
 }
 
-test "it comes and goes with the joint, and not with the unit" {
+test "the Hollow warning comes and goes with the joint, and not with the unit" {
   (keys, warns) = each(
     ("", false),
     (equal_pipes_keys + "e", false),
@@ -39,12 +39,12 @@ test "the screen, the sheet and the template warn of a grind that takes off the 
   }
 }
 
-test "that warning stays at another mark, in millimeters, with 72 marks and at 155°" {
+test "the warning about the line stays at another mark, in millimeters, with 72 marks and at 155°" {
   keys = long_grind + "r" + each("", right.repeat(8), "u", "NNNN", "4155\r")
   expect screen_after(keys, (80, each(24, 17))).contains(line_warning)
 }
 
-test "there's none for a shorter grind, or one that's on the inside" {
+test "there's no warning about the line for a shorter grind, or one that's on the inside" {
   shorter = screen_after(long_grind + "r430\r")
   expect says(shorter, "Grind outside edge back 0.866 in") and not shorter.contains("The grind")
   expect not screen_after(long_grind + "res").contains("The grind")
@@ -52,7 +52,7 @@ test "there's none for a shorter grind, or one that's on the inside" {
   expect sheet.contains(" 1.208 ") and not sheet.contains("The grind")
 }
 
-test "it's due when Grind is exactly the setback, and follows the Hollow warning" {
+test "the warning about the line is due when Grind is exactly the setback, and comes second" {
   (wall, warns) = each(("1", true), ("0.9999", false))
   screen = screen_after("16.625\r26.625\r3{wall}\r445\rNNrs")
   expect says(screen, "Grind outside edge back 1.000 in")
@@ -62,7 +62,7 @@ test "it's due when Grind is exactly the setback, and follows the Hollow warning
   }
 }
 
-test "it goes by where the line is, and not by the unit that's shown" {
+test "the warning about the line goes by where the line is, and not by the unit that's shown" {
   keys = "u1323.9\r2219.1\r325.2\r445\rr"
   expect says(screen_after(keys), "Grind outside edge back 25.2 mm")
   expect screen_after(keys + each("", "u")).contains(line_warning)
