@@ -181,10 +181,12 @@ fn Template.check_wrapping(self) {
   if bottom < 25.0 < top { expect wrap.contains("both ends") }
 }
 
+pub fn is_mark_line(path: Path) -> Bool { path.width <= 0.2 }
+
 // Each mark's line has to cross the piece as far as the cut, and there may be no other thin line.
 fn check_mark_lines(piece: Trimmed, joint: Model) {
   Area { left, bottom, right, top } = piece.area
-  var lines = piece.paths.filter(path => path.width <= 0.2)
+  var lines = piece.paths.filter(is_mark_line)
   for mark in 0..=joint.count {
     x = joint.around(mark) / 1e6
     if x < left - 0.001 or x > right + 0.001 { continue }

@@ -1,6 +1,7 @@
 import ./bench { Template }
 import ./from_model { cut_for, unit_for }
 import ./model { Model, equal_pipes }
+import ./printout { Words }
 import ./sheet
 
 fn template_for(joint: Model) -> Template {
@@ -134,6 +135,33 @@ test "numbers that would run together are left out" {
   expect numbers(pipes(1000, 250, 35, 90)) == "0 3 6 9 0"  // 12 would touch the last 0.
 }
 
+// Returns the shade of each mark's line on a template of one piece, from left to right.
+fn shades(joint: Model) -> List<F64> {
+  lines = checked(joint).pieces[0].paths.filter(bench.is_mark_line)
+  lines.sorted_by(line => line.spots[0].x).map(line => line.gray)
+}
+
+test "a mark's line is black if it has a number, and gray if it doesn't" {
+  (black, gray) = (0.0, 0.5)
+  expect shades(Model {}) == List.filled(17, black)
+
+  crowded = Model { count: 72 }
+  expect numbers(crowded) == List.filled_by(36, at => "{2 * at}").join(" ")
+  expect shades(crowded)
+    == List.filled_by(73, at => if at % 2 == 0 and at < 72 { black } else { gray })
+}
+
+fn keep_this_side(joint: Model) -> Words {
+  piece = checked(joint).pieces[0]
+  piece.words.first_where(words => words.text == "KEEP THIS SIDE") else panic("it isn't there")
+}
+
+test "on a narrow strip, KEEP THIS SIDE shrinks, and then turns to run up the band" {
+  (usual, narrow) = (keep_this_side(Model {}), keep_this_side(pipes(4500, 500, 35, 60)))
+  expect not usual.runs_up and not narrow.runs_up and narrow.size < usual.size
+  expect keep_this_side(pipes(4500, 250, 35, 60)).runs_up
+}
+
 test "the unit and the number of marks change neither the cut nor its pieces" (seed: u64) {
   joint = model.random_printable_joint(seed)
   count = model.counts.filter(count => count != joint.count)[Int(seed % 6)]
@@ -193,6 +221,19 @@ test "the last pages run on for as long as the table does" {
 test "a page that the table runs on to has the Hollow warning too" {
   template = template_for(Model { ..model.thin_equal_pipes, count: 72 })
   expect template.papers.last_items(3).all(paper => paper.text().contains("0.210 in off the main"))
+}
+
+test "each last page has the Hollow warning, the one about the line, and the table's headings" {
+  template = checked(Model { ..pipes(6625, 6625, 1000, 45), setback: 25_400_000, count: 72 })
+  expect template.pieces.size == 6 and template.papers.size == 6 + 3
+  for page, last_mark in ["15", "62", "71"] {
+    lines = template.papers[6 + page].words.map(words => words.text)
+    places = ["0.038 in off the main", "takes off the line", "Mark  Degrees"].map(part => {
+      lines.find_where(line => line.contains(part)) else panic("there's no {part}")
+    })
+
+    expect places.is_sorted() and lines.last()?.words().first() == last_mark
+  }
 }
 
 test "the widest table fits across the page" {

@@ -44,6 +44,11 @@ test "n and N change the number of marks" {
   expect says(screen_after("nnn" + right), "Mark 1 at 45°")
 }
 
+test "a new count of marks selects the nearest, or the later of two that are as near" {
+  expect says(screen_after(right + "N"), "Mark 2 at 30°")
+  expect says(screen_after(right + right + "n"), "Mark 2 at 60°")
+}
+
 test "q quits from the help too, but not from a prompt" {
   (keys, quits) = each(("q", true), ("?q", true), ("1q", false))
   expect Window(keys).session.has_quit() == quits

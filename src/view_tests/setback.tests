@@ -64,6 +64,11 @@ test "the line stays back through a joint that can't be cut" {
   expect says(screen_after(keys + "24.5\r"), "hold the branch 0.262 in off the main")
 }
 
+test "the help doesn't give the setback, and s and r do nothing there" {
+  expect not screen_after("r?").contains("Line set back")
+  expect screen_after("r?sr\x1b").lines()[0].contains("Line set back 1 in") and Fs.files.is_empty()
+}
+
 test "switching units leaves the line where it is" {
   expect lines_to_cut("ru", [0]) == "25.4" and lines_to_cut("uru", [0]) == "0.984"
   expect screen_after("ruu") == screen_after("r") and screen_after("rurr") == screen_after("ur")

@@ -1,6 +1,7 @@
 // When each warning is given. small_windows.tests checks that no window loses one.
 import io
 import system { FakeDisk }
+import /src/model
 import ./window { equal_pipes_keys, line_warning, right, saved_template, says, screen_after }
 
 with Fs, Disk, FileInfo, FileControl = FakeDisk.new()
@@ -68,4 +69,21 @@ test "the warning about the line goes by where the line is, and not by the unit 
   expect screen_after(keys + each("", "u")).contains(line_warning)
   moved = screen_after(keys + "urr")
   expect says(moved, "Line set back 1 in") and not moved.contains("The grind")
+}
+
+// Both warnings
+
+test "at 80 by 24, each warning takes one mark from the table beside the curve" {
+  (keys, count, warnings, last_mark) =
+    each(("", 16, 0, 15), ("N", 24, 0, 15), ("NN", 36, 1, 14), ("NNr", 36, 2, 13))
+  screen = screen_after("16.625\r26.625\r31\r445\r" + keys)
+  expect says(screen, "{count} marks") and screen.lines().count(model.is_warning) == warnings
+  expect says(screen, "0.038 in off the main") == (warnings > 0)
+  expect says(screen, line_warning) == (warnings == 2)
+
+  lines = screen.lines()
+  top = lines.find_where(line => says(line, "Mark Around To cut")) else panic("there's no table")
+  end = lines.find_where(line => line.starts_with("Mark 0 at")) else panic("there's no mark 0")
+  shown = lines[top + 1..end].map(line => copy line.words().list().last_items(3)[0])
+  expect shown == List.filled_by(last_mark + 1, mark => "{mark}")
 }
