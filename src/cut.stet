@@ -4,6 +4,9 @@
 // branch is shortest, on the side where the pipes make an acute angle. The reference line goes
 // square around the branch, through the cut's throat or set back from it, and a `depth` is the
 // distance from that line to the cut, toward the end that's being cut.
+//
+// The `grind` is how far back the edge that isn't fitted has to be ground. The bevel is the flat
+// face that this leaves between the two edges.
 import math { tau }
 import ./joint { Joint, straight }
 import ./setback { Setback }
@@ -59,15 +62,15 @@ pub fn Cut.depth(self, turn: F64) -> Length {
 }
 
 // Returns how far back the other edge has to be ground here, so that it doesn't hit the main first.
-pub fn Cut.bevel(self, turn: F64) -> Length { to_length(@exact_bevel(turn)) }
+pub fn Cut.grind(self, turn: F64) -> Length { to_length(@exact_grind(turn)) }
 
-fn Cut.exact_bevel(self, turn: F64) -> F64 {
+fn Cut.exact_grind(self, turn: F64) -> F64 {
   max(@reach(@edge.other(), turn) - @reach(@edge, turn), 0.0)
 }
 
 // Whether the grind at the throat reaches a line that's set back. That line is on the outside.
 pub fn Cut.grinds_off_line(self) -> Bool {
-  @setback > 0 and @edge is :inside and @bevel(0.0) >= @setback
+  @setback > 0 and @edge is :inside and @grind(0.0) >= @setback
 }
 
 // Returns the most by which the wall is still too long to clear the main here, once it's beveled
@@ -78,7 +81,7 @@ pub fn Cut.hollow(self, turn: F64) -> Length {
   if sideways == 0.0 { return 0 }
 
   fitted = @branch_radius(@edge)
-  slope = @exact_bevel(turn) / (@branch_radius(@edge.other()) - fitted)
+  slope = @exact_grind(turn) / (@branch_radius(@edge.other()) - fitted)
 
   // The main bulges furthest into the bevel at the radius where the two are parallel. If that's
   // beyond the wall, the worst place is the edge that's nearer to it.
@@ -122,6 +125,6 @@ pub proof fn setback_only_moves_the_line(cut: Cut, turn: F64) {
   }
 
   claim cut.around(turn) == at_throat.around(turn)
-  claim cut.bevel(turn) == at_throat.bevel(turn)
+  claim cut.grind(turn) == at_throat.grind(turn)
   claim cut.hollow(turn) == at_throat.hollow(turn)
 }

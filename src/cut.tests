@@ -17,14 +17,14 @@ test "the fitted edge sets the depth, and the tape stays on the outside" {
   // The radii make 3-4-5 triangles with the main's.
   cut = cut_of(100 * millimeter, 80 * millimeter, 10 * millimeter, 90 * degree, each(Edge.all))
   expect cut.depth(0.25) == if cut.edge is :inside { 10 * millimeter } else { 20 * millimeter }
-  expect cut.bevel(0.25) == if cut.edge is :inside { 0 } else { 10 * millimeter }
+  expect cut.grind(0.25) == if cut.edge is :inside { 0 } else { 10 * millimeter }
   expect cut.circumference() == 251_327_412
 }
 
 test "at 45° or 135°, the far side is one diameter longer than the throat" {
   cut = cut_of(6 * inch, 2 * inch, inch / 4, each(45, 135) * degree, :inside)
   expect cut.depth(0.5) == 3 * inch / 2
-  expect cut.bevel(0.0) == inch / 4 and cut.bevel(0.5) == 0
+  expect cut.grind(0.0) == inch / 4 and cut.grind(0.5) == 0
 }
 
 // The tests below put the branch in space and measure to the main's center line, which is the x
@@ -58,14 +58,14 @@ fn check_fit(cut: Cut) {
     expect clearance(dimensions, cut.edge, turn, along + F64(dimensions.main)) >= -tolerance
 
     // Once it's ground, the other edge is clear too, and no more is ground off than it takes.
-    other = clearance(dimensions, cut.edge.other(), turn, along + F64(cut.bevel(turn)))
-    expect other >= -tolerance and (cut.bevel(turn) == 0 or other <= tolerance)
+    other = clearance(dimensions, cut.edge.other(), turn, along + F64(cut.grind(turn)))
+    expect other >= -tolerance and (cut.grind(turn) == 0 or other <= tolerance)
 
     // Once it's hollowed, so is all the wall between them.
-    (bevel, hollow) = (F64(cut.bevel(turn)), F64(cut.hollow(turn)))
+    (grind, hollow) = (F64(cut.grind(turn)), F64(cut.hollow(turn)))
     for place in 1..32 {
       across = F64(place) / 32.0
-      end = along + across * bevel + hollow
+      end = along + across * grind + hollow
       expect clearance(dimensions, cut.edge, turn, end, across) >= -tolerance
     }
 

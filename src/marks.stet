@@ -21,7 +21,7 @@ pub data Mark {
   angle: Size,
   around: Length,
   depth: Length,
-  bevel: Length,
+  grind: Length,
   hollow: Length,
 }
 
@@ -58,7 +58,7 @@ pub fn measure(cut: Cut, count: MarkCount) -> List<Mark> {
       angle: 360 * degree * number / count,
       around: cut.around(F64(number) / F64(count)),
       depth: cut.depth(mirrored),
-      bevel: cut.bevel(mirrored),
+      grind: cut.grind(mirrored),
       hollow: cut.hollow(mirrored),
     }
   })

@@ -11,7 +11,7 @@ test "the marks are evenly spaced, and each is on the cut" {
     turn = F64(number) / F64(count)
     expect mark.number == number and mark.angle * count == 360 * degree * number
     expect (mark.around - 239_389_360 * number / count).abs() <= 1  // π × 3 in
-    expect (mark.depth - cut.depth(turn)).abs() <= 1 and (mark.bevel - cut.bevel(turn)).abs() <= 1
+    expect (mark.depth - cut.depth(turn)).abs() <= 1 and (mark.grind - cut.grind(turn)).abs() <= 1
     expect (mark.hollow - cut.hollow(turn)).abs() <= 1
     expect mark.depth == marks[(count - number) % count].depth
   }
@@ -23,6 +23,6 @@ test "the count stops at each end of its choices" {
 
 test "a Hollow of exactly 1/32 in is warned of" {
   (hollow, is_warned_of) = each((793_749, false), (793_750, true))
-  mark = Mark { number: 0, angle: 0, around: 0, depth: 0, bevel: 0, hollow }
+  mark = Mark { number: 0, angle: 0, around: 0, depth: 0, grind: 0, hollow }
   expect (standoff([mark]) is not none) == is_warned_of
 }

@@ -5,7 +5,7 @@ import ./marks { Mark }
 import ./paper { Paper, below_heading, margin }
 import ./pdf { Label, Page, Point, Stroke }
 import ./setback
-import ./strip { Piece, Strip, height_at }
+import ./strip { Piece, Strip, reference_line_height }
 import ./units { Unit }
 
 // The piece's bottom left corner. The largest piece then just fits across Letter, beside its bar.
@@ -41,10 +41,10 @@ fn outline(strip: Strip, piece: Piece) -> Page {
   border = [(0.0, 0.0), (width, 0.0), (width, height), (0.0, height), (0.0, 0.0)]
   var strokes: List<Stroke> = [line(border.map(((x, y)) => Point { x, y }), border_width)]
   if piece.row == 0 {
-    strokes.push(line([0.0, width].map(x => Point { x, y: height_at(0) }), guide_width))
+    strokes.push(line([0.0, width].map(x => Point { x, y: reference_line_height }), guide_width))
   }
 
-  Page { strokes: strokes + piece.cut.map(points => line(points, cut_width)) }
+  Page { strokes: strokes + piece.cut_lines.map(points => line(points, cut_width)) }
 }
 
 fn line(points: [Point], width: F64) -> Stroke { Stroke { points, width } }

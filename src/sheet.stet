@@ -53,7 +53,7 @@ fn full_table(marks: [Mark], unit: Unit) -> List<Text> {
   ]
   columns += length_columns("Around", marks, unit, mark => mark.around)
   columns += length_columns("Line to cut", marks, unit, mark => mark.depth)
-  columns += length_columns("Grind", marks, unit, mark => mark.bevel)
+  columns += length_columns("Grind", marks, unit, mark => mark.grind)
 
   // This one has no fractions, so that the sheet stays narrow.
   columns.push(column("Hollow", marks, mark => unit.measurement(mark.hollow)))
@@ -78,7 +78,7 @@ pub fn warnings(cut: Cut, measured: [Mark], unit: Unit) -> List<Text> {
   spec hollow = if hollow_warning(measured, unit) is some(text) { [text] } else { [] }
 
   // The one about the line comes last, and depends on neither the unit nor the marks.
-  claim if cut.setback > 0 and cut.edge is :inside and cut.bevel(0.0) >= cut.setback {
+  claim if cut.setback > 0 and cut.edge is :inside and cut.grind(0.0) >= cut.setback {
     result == hollow + [line_warning]
   } else {
     result == hollow

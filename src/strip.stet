@@ -17,8 +17,8 @@ const band = 25 * millimeter
 const min_segments = 256
 const tolerance = 0.01
 
-// `cut` has a line for each time that the cut passes through, from the piece's own corner.
-pub data Piece { row: Size, column: Size, cut: List<List<Point>> }
+// `cut_lines` has a line for each time that the cut passes through, from the piece's own corner.
+pub data Piece { row: Size, column: Size, cut_lines: List<List<Point>> }
 
 pub data Strip { cut: Cut, grid: Grid, piece_width: F64, piece_height: F64 }
 
@@ -44,6 +44,10 @@ pub fn Strip.new(cut: Cut) -> Strip {
 // Returns how far a place at this depth is from the back of the band.
 pub fn height_at(depth: Length) -> F64 { in_millimeters(band + depth) }
 
+// Depths are measured from the reference line, so it's at depth 0, along the top of the band. A
+// setback moves the cut up the strip, and leaves the line where it is.
+pub const reference_line_height = height_at(0)
+
 // Returns the pieces in the order of their pages.
 pub fn Strip.pieces(self) -> List<Piece> {
   claim result.map(piece => (piece.row, piece.column)) == @grid.places()
@@ -51,10 +55,10 @@ pub fn Strip.pieces(self) -> List<Piece> {
   stretches = List.filled_by(@grid.columns, column => @split_at_rows(@trace(column)))
   @grid.places().map(((row, column)) => {
     (left, bottom) = (F64(column) * @piece_width, F64(row) * @piece_height)
-    cut = stretches[column]
+    cut_lines = stretches[column]
       .filter(stretch => stretch.row == row)
       .map(stretch => stretch.points.map(point => Point { x: point.x - left, y: point.y - bottom }))
-    Piece { row, column, cut }
+    Piece { row, column, cut_lines }
   })
 }
 

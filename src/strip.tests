@@ -11,7 +11,7 @@ fn check_strip(joint: Model) {
   var joined = List<List<(F64, F64)>>()
   for piece in strip.pieces() {
     (left, bottom) = (F64(piece.column) * strip.piece_width, F64(piece.row) * strip.piece_height)
-    for line in piece.cut {
+    for line in piece.cut_lines {
       expect line.all(point => -1e-5 < point.x < strip.piece_width + 1e-5)
       expect line.all(point => -1e-5 < point.y < strip.piece_height + 1e-5)
       joined.push(line.map(point => (left + point.x, bottom + point.y)))

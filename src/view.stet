@@ -372,7 +372,7 @@ fn readout(app: App, mark: Mark, columns: Size) -> List<Line> {
   ])
 
   to_mark + pack(columns, [
-    labeled("Grind {other_edge} edge back", app.unit.reading(mark.bevel), selected_style),
+    labeled("Grind {other_edge} edge back", app.unit.reading(mark.grind), selected_style),
     labeled("Hollow", app.unit.reading(mark.hollow), selected_style),
   ])
 }
