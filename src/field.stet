@@ -50,6 +50,16 @@ pub fn Field.write(self, value: Size, unit: Unit) -> Text {
   if self is :angle { "{degrees(value)}°" } else { unit.setting(value) }
 }
 
+// A value as the user reads it, such as "Wall" and "0.154 in".
+pub data LabeledValue { field: Field, label: Text, text: Text }
+
+// Returns the four values, for the screen, the sheet and the template alike.
+pub fn labeled_values(dimensions: Dimensions, unit: Unit) -> List<LabeledValue> {
+  Field.all.map(field => {
+    LabeledValue { field, label: field.label, text: field.write(field.value(dimensions), unit) }
+  })
+}
+
 // Returns how far one key moves this field.
 pub fn Field.step(self, unit: Unit, is_fine: Bool) -> Size {
   claim result == if is_fine { promised_steps(self, unit).1 } else { promised_steps(self, unit).0 }

@@ -1,6 +1,6 @@
 // The page for one piece of the template. Lengths are in millimeters.
 import ./band
-import ./field { Field }
+import ./field { labeled_values }
 import ./marks { Mark }
 import ./paper { Paper, below_heading, margin }
 import ./pdf { Label, Page, Point, Stroke }
@@ -50,10 +50,8 @@ fn outline(strip: Strip, piece: Piece) -> Page {
 fn line(points: [Point], width: F64) -> Stroke { Stroke { points, width } }
 
 fn values(strip: Strip, unit: Unit) -> Label {
-  texts = Field.all.map(field => {
-    "{field.label} {field.write(field.value(strip.cut.joint.dimensions), unit)}"
-  })
-
+  texts =
+    labeled_values(strip.cut.joint.dimensions, unit).map(value => "{value.label} {value.text}")
   Label { text: texts.join("   "), at: Point { x: margin, y: below_heading - 1.0 }, size: 4.0 }
 }
 

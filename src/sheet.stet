@@ -1,6 +1,6 @@
 // The table of marks, as text.
 import ./cut { Cut, Edge }
-import ./field { Field }
+import ./field { labeled_values }
 import ./marks { Mark, MarkCount }
 import ./setback
 import ./units { Length, Unit, degrees, fraction }
@@ -99,8 +99,7 @@ fn hollow_warning(measured: [Mark], unit: Unit) -> Text? {
 
 // The whole table as it's saved, which makes sense without the program.
 pub fn bench_sheet(cut: Cut, count: MarkCount, unit: Unit) -> Text {
-  var facts =
-    Field.all.map(field => (field.label, field.write(field.value(cut.joint.dimensions), unit)))
+  var facts = labeled_values(cut.joint.dimensions, unit).map(value => (value.label, value.text))
   circumference = unit.reading(cut.circumference())
   to_end = unit.at_least(cut.greatest_depth())
   to_center = "{unit.reading(cut.line_to_center())} to where the center lines cross"

@@ -5,7 +5,7 @@ import ./app { Action, App }
 import ./chart { selected_style }
 import ./cut { Cut }
 import ./entry
-import ./field { Field }
+import ./field { Field, labeled_values }
 import ./help { key_style }
 import ./grid { max_pieces }
 import ./joint
@@ -256,12 +256,12 @@ fn banner(app: App, columns: Size, note: Text? = none) -> List<Line> {
 }
 
 fn values(app: App, columns: Size) -> List<Line> {
-  pack(columns, Field.all.map(field => {
-    (smaller, larger, _) = keys_of(field)
+  pack(columns, labeled_values(app.dimensions, app.unit).map(value => {
+    (smaller, larger, _) = keys_of(value.field)
     item: Line = [
       Run { text: "{smaller}/{larger} ", style: key_style },
-      Run { text: "{field.label} " },
-      Run { text: field.write(field.value(app.dimensions), app.unit), style: value_style },
+      Run { text: "{value.label} " },
+      Run { text: value.text, style: value_style },
     ]
     item
   }))
