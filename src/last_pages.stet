@@ -1,11 +1,9 @@
 // The pages after a template's pieces: how to use them, and then the table of marks. Lengths are in
 // millimeters.
-import ./cut { Cut }
-import ./marks { MarkCount }
+import ./cut { Edge }
 import ./paper { Paper, below_heading, margin }
 import ./pdf { Label, Page, Point }
-import ./sheet
-import ./units { Unit }
+import ./sheet { Sheet }
 
 // At this size a line can have 126 characters, and the widest table has about 100.
 const text_size = 3.4
@@ -14,19 +12,17 @@ const line_spacing = 3.6
 // This keeps the steps and a sheet of 16 marks on one page, even with both warnings.
 const lines_per_page = 50
 
-pub fn draw(cut: Cut, count: MarkCount, unit: Unit) -> List<Page> {
-  claim every page in result { paper.names_edge(page, cut.edge) }
+pub fn draw(sheet: Sheet, edge: Edge, printed_on: Paper) -> List<Page> {
+  claim every page in result { paper.names_edge(page, edge) }
 
-  text = "{steps(paper.for_unit(unit))}\n\n{sheet.bench_sheet(cut, count, unit)}"
+  text = "{steps(printed_on)}\n\n{sheet.text}"
   lines = text.lines()
+  var pages: List<Page> = [page_of(edge, lines.first_items(lines_per_page))]
 
-  // Only the table's rows run on to a later page, so each of those starts with the warnings and
-  // the rows' headings.
-  warnings = sheet.warnings(cut, marks.measure(cut, count), unit)
-  repeated = warnings.map(warning => warning[..]) + [lines[lines.size - count - 1]]
-  var pages: List<Page> = [page_of(cut, lines.first_items(lines_per_page))]
+  // All that comes before the table's rows fits on the first page.
+  repeated = sheet.repeated_lines.map(line => line[..])
   for rows in lines[min(lines_per_page, lines.size)..].chunks(lines_per_page - repeated.size) {
-    pages.push(page_of(cut, (copy repeated) + rows))
+    pages.push(page_of(edge, (copy repeated) + rows))
   }
 
   pages
@@ -45,10 +41,10 @@ fn steps(paper: Paper) -> Text {
     """
 }
 
-fn page_of(cut: Cut, lines: [Str]) -> Page {
-  claim paper.names_edge(result, cut.edge)
+fn page_of(edge: Edge, lines: [Str]) -> Page {
+  claim paper.names_edge(result, edge)
 
-  var page = paper.headed_page(cut.edge, "Steps and table of marks")
+  var page = paper.headed_page(edge, "Steps and table of marks")
   for row, text in lines {
     at = Point { x: margin, y: below_heading - F64(row) * line_spacing }
     page.labels.push(Label { text, at, size: text_size })

@@ -99,6 +99,14 @@ fn hollow_warning(measured: [Mark], unit: Unit) -> Text? {
 
 // The whole table as it's saved, which makes sense without the program.
 pub fn bench_sheet(cut: Cut, count: MarkCount, unit: Unit) -> Text {
+  Sheet(cut, marks.measure(cut, count), unit).text
+}
+
+// `repeated_lines` are those of `text` that the table's rows can't be read without, for the top of
+// each page that they run on to: the warnings, and then the headings.
+pub data Sheet { text: Text, repeated_lines: List<Text> }
+
+pub fn Sheet.new(cut: Cut, measured: [Mark], unit: Unit) -> Sheet {
   var facts = labeled_values(cut.joint.dimensions, unit).map(value => (value.label, value.text))
   circumference = unit.reading(cut.circumference())
   to_end = unit.at_least(cut.greatest_depth())
@@ -117,13 +125,13 @@ pub fn bench_sheet(cut: Cut, count: MarkCount, unit: Unit) -> Text {
   var title = "Pipe saddle template: {cut.edge.heading()}"
   if setback.note(cut.setback, unit) is some(note) { title += "\n{note}" }
 
-  measured = marks.measure(cut, count)
   var paragraphs: List<Text> = [
     title,
     facts.map(((label, value)) => "{label.pad_end(17)} {value}").join("\n"),
   ]
   due = warnings(cut, measured, unit)
   if not due.is_empty() { paragraphs.push(due.join("\n")) }
-  paragraphs += [instructions(cut.edge), rounding, full_table(measured, unit).join("\n")]
-  paragraphs.join("\n\n") + "\n"
+  table_lines = full_table(measured, unit)
+  paragraphs += [instructions(cut.edge), rounding, table_lines.join("\n")]
+  Sheet { text: paragraphs.join("\n\n") + "\n", repeated_lines: due + [table_lines[0]] }
 }

@@ -5,6 +5,7 @@ import ./marks { MarkCount }
 import ./paper { names_edge }
 import ./pdf
 import ./piece_page
+import ./sheet { Sheet }
 import ./strip { Strip }
 import ./units { Unit }
 
@@ -18,6 +19,7 @@ pub fn document(cut: Cut, count: MarkCount, unit: Unit) -> Text {
   strip = Strip(cut)
   measured = marks.measure(cut, count)
   pieces = strip.pieces().map(piece => piece_page.draw(strip, piece, measured, unit))
-  pages = pieces + last_pages.draw(cut, count, unit)
-  pdf.document(paper.for_unit(unit).width, paper.for_unit(unit).height, pages)
+  printed_on = paper.for_unit(unit)
+  pages = pieces + last_pages.draw(Sheet(cut, measured, unit), cut.edge, printed_on)
+  pdf.document(printed_on.width, printed_on.height, pages)
 }
