@@ -15,9 +15,9 @@ data Options is cli.Cli {}
 // No file is ever replaced or removed.
 claim never uses files except [files.read, io.save_new]
 
-// A file is only written through the two functions that check the joint and report the outcome.
+// A file is only written through the function that checks the joint and reports the outcome.
 claim never uses io.save_new except [saving.save]
-claim never uses saving.save except [State.save, State.save_template]
+claim never uses saving.save except [State.save]
 
 // How long the program has to finish after a signal such as SIGTERM.
 const time_to_stop = 5s

@@ -10,7 +10,7 @@ import ./help { key_style }
 import ./grid { max_pieces }
 import ./joint
 import ./layout { Line, Room, pack }
-import ./marks { Mark }
+import ./marks { Mark, MarkCount }
 import ./saving
 import ./setback
 import ./sheet
@@ -34,6 +34,12 @@ const roomy_warned_rows = 6
 
 // A prompt's input goes below its label if it would be narrower than this beside it.
 const min_input_columns = 12
+
+// What can be saved: the sheet, which has the table of marks, or the full-size template.
+pub table Document | extension: saving.Extension {
+  sheet            | :txt
+  template         | :pdf
+}
 
 // A value that's being typed.
 pub data Prompt { field: Field, text: Text = "" }
@@ -143,8 +149,8 @@ fn handle_keys(edit state: State) {
   if ui.is_pressed(:char('u')) { state.act(:switch_unit) }
   if ui.is_pressed(:char('t')) { state.shows_table = not state.shows_table }
   if ui.is_pressed(:char('?')) { state.shows_help = true }
-  if ui.is_pressed(:char('s')) { state.save() }
-  if ui.is_pressed(:char('p')) { state.save_template() }
+  if ui.is_pressed(:char('s')) { state.save(:sheet) }
+  if ui.is_pressed(:char('p')) { state.save(:template) }
   if ui.is_pressed(:char('q')) { ui.quit() }
 }
 
@@ -166,41 +172,20 @@ fn State.submit(edit self, prompt: Prompt) {
   @prompt = none
 }
 
-fn State.save(edit self) {
-  // What's saved is the sheet for the joint that's set, and it's saved whenever there is one.
-  claim before saving.save(text, extension) {
-    extension is :txt
-      and (old @app).cut() returns cut
-      and text == sheet.bench_sheet(cut, old @app.mark_count, old @app.unit)
-  }
-
-  claim if joint.can_be_made(@app.dimensions) { saving.save called }
-
-  // The notice says what happened, and the joint stays as it was.
-  claim @notice is some(notice)
-    and if saving.save returned _ {
-      any saving.save(_, _) returned name { notice.text == "Saved the table as {name}." }
-    } else {
-      notice.text.starts_with("Not saved: ")
+fn State.save(edit self, document: Document) {
+  // What's saved is that document, for the joint that's set.
+  claim before saving.save(contents, extension) {
+    (old @app).cut() returns cut and match document {
+      :sheet =>
+        extension is :txt and contents == sheet.bench_sheet(cut, old @app.mark_count, old @app.unit)
+      :template => extension is :pdf
+        and template.document(cut, old @app.mark_count, old @app.unit) returns wanted
+        and contents == wanted
     }
-
-  claim identical(@app, old @app)
-
-  cut = @app.cut() catch _ { return @complain("Not saved: this joint can't be cut.") }
-  text = sheet.bench_sheet(cut, @app.mark_count, @app.unit)
-  name = saving.save(text, :txt) catch e { return @complain("Not saved: {e.unquoted()}") }
-  @notice = Run { text: "Saved the table as {name}.", style: success_style }
-}
-
-fn State.save_template(edit self) {
-  // What's saved is the template for the joint that's set, and it's saved whenever there is one.
-  claim before saving.save(file, extension) {
-    extension is :pdf
-      and (old @app).cut() returns cut
-      and template.document(cut, old @app.mark_count, old @app.unit) returns wanted
-      and file == wanted
   }
 
+  // It's saved whenever there is one.
+  claim if document is :sheet and joint.can_be_made(@app.dimensions) { saving.save called }
   claim if @app.cut() returns cut and template.document(cut, @app.mark_count, @app.unit) returns _ {
     saving.save called
   }
@@ -209,7 +194,10 @@ fn State.save_template(edit self) {
   claim @notice is some(notice)
     and if saving.save returned _ {
       any saving.save(_, _) returned name {
-        notice.text == "Saved the template as {name}. Print it at 100%."
+        match document {
+          :sheet => notice.text == "Saved the table as {name}."
+          :template => notice.text == "Saved the template as {name}. Print it at 100%."
+        }
       }
     } else {
       notice.text.starts_with("Not saved: ")
@@ -218,15 +206,32 @@ fn State.save_template(edit self) {
   claim identical(@app, old @app)
 
   cut = @app.cut() catch _ { return @complain("Not saved: this joint can't be cut.") }
-  file = template.document(cut, @app.mark_count, @app.unit) catch e {
+  contents = document.contents(cut, @app.mark_count, @app.unit) catch e {
     return @complain(
       "Not saved: the template would take {e.count} pieces, and the most is {max_pieces}. "
         + "Press s for the table."
     )
   }
 
-  name = saving.save(file, :pdf) catch e { return @complain("Not saved: {e.unquoted()}") }
-  @notice = Run { text: "Saved the template as {name}. Print it at 100%.", style: success_style }
+  name = saving.save(contents, document.extension) catch e {
+    return @complain("Not saved: {e.unquoted()}")
+  }
+
+  @notice = Run { text: document.saved_as(name), style: success_style }
+}
+
+fn Document.contents(self, cut: Cut, count: MarkCount, unit: Unit) -> Text {
+  match self {
+    :sheet => sheet.bench_sheet(cut, count, unit)
+    :template => template.document(cut, count, unit)
+  }
+}
+
+fn Document.saved_as(self, name: Str) -> Text {
+  match self {
+    :sheet => "Saved the table as {name}."
+    :template => "Saved the template as {name}. Print it at 100%."
+  }
 }
 
 fn State.explain_range(edit self, field: Field) {
