@@ -7,8 +7,8 @@ import ./cut { Cut }
 import ./marks { Mark }
 import ./setback { Setback }
 import ./units { Length, Unit }
+import ./styles
 
-pub const selected_style = Style { color: :yellow, bold: true }
 const curve_style = Style { color: :cyan, bold: true }
 const faint_style = Style { dim: true }
 
@@ -47,7 +47,12 @@ pub fn draw(edit frame: Frame, cut: Cut, marks: [Mark], selected: Size, unit: Un
   plot.draw_axes(edit frame, greatest, unit)
   plot.draw_marks(edit frame, marks, selected)
   plot.draw_curve(edit frame, cells)
-  frame.put(plot.left + plot.width / 2, plot.row_of(marks[selected].depth), "●", selected_style)
+  frame.put(
+    plot.left + plot.width / 2,
+    plot.row_of(marks[selected].depth),
+    "●",
+    styles.selected_style,
+  )
 }
 
 // The scale moves in steps of about a quarter. If it followed the cut exactly, a nudge that only
@@ -112,7 +117,7 @@ fn Plot.draw_marks(self, edit frame: Frame, marks: [Mark], selected: Size) {
     }
   }
 
-  @draw_mark(edit frame, marks[selected], @width / 2, selected_style)
+  @draw_mark(edit frame, marks[selected], @width / 2, styles.selected_style)
 }
 
 fn Plot.draw_mark(self, edit frame: Frame, mark: Mark, column: Int, style: Style) {

@@ -4,8 +4,7 @@ import extra/tui { Style }
 import ./app { App }
 import ./field { Field }
 import ./sheet
-
-pub const key_style = Style { color: :cyan }
+import ./styles
 
 pub fn page(app: App) {
   ui.scroll("help", () => {
@@ -40,7 +39,7 @@ fn heading(title: Str) { ui.label(title, style: Style { bold: true }) }
 
 fn key(keys: Str, action: Str) {
   ui.row(() => {
-    ui.label(keys, style: key_style, width: :fixed(9))
+    ui.label(keys, style: styles.key_style, width: :fixed(9))
     ui.text(action, width: :fill)
   })
 }

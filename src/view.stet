@@ -2,11 +2,11 @@
 import extra/term_ui as ui
 import extra/tui { Run, Style, display_width }
 import ./app { Action, App }
-import ./chart { selected_style }
+import ./chart
 import ./cut { Cut }
 import ./entry
 import ./field { Field, labeled_values }
-import ./help { key_style }
+import ./help
 import ./grid { max_pieces }
 import ./joint
 import ./layout { Line, Room, pack }
@@ -16,10 +16,7 @@ import ./setback
 import ./sheet
 import ./template
 import ./units { Unit, degrees }
-
-const value_style = Style { bold: true }
-const success_style = Style { color: :green, bold: true }
-const failure_style = Style { color: :red, bold: true }
+import ./styles
 
 // The table gives way if it would leave less than this for the curve and the gap beside it. The
 // widest table has 29 columns, so a roomy window always has its table.
@@ -217,7 +214,7 @@ fn State.save(edit self, document: Document) {
     return @complain("Not saved: {e.unquoted()}")
   }
 
-  @notice = Run { text: document.saved_as(name), style: success_style }
+  @notice = Run { text: document.saved_as(name), style: styles.success_style }
 }
 
 fn Document.contents(self, cut: Cut, count: MarkCount, unit: Unit) -> Text {
@@ -239,7 +236,7 @@ fn State.explain_range(edit self, field: Field) {
 }
 
 pub fn State.complain(edit self, message: Str) {
-  @notice = Run { text: message, style: failure_style }
+  @notice = Run { text: message, style: styles.failure_style }
 }
 
 fn draw(lines: [Line]) {
@@ -256,7 +253,7 @@ fn banner(app: App, columns: Size, note: Text? = none) -> List<Line> {
 
   edge = Run { text: " {app.edge.heading()} ", style }
   var items: List<Line> = [[edge], [Run { text: "{app.unit.name}, {app.mark_count} marks" }]]
-  if note is some(text) { items.push([Run { text, style: value_style }]) }
+  if note is some(text) { items.push([Run { text, style: styles.value_style }]) }
   pack(columns, items)
 }
 
@@ -264,9 +261,9 @@ fn values(app: App, columns: Size) -> List<Line> {
   pack(columns, labeled_values(app.dimensions, app.unit).map(value => {
     (smaller, larger, _) = keys_of(value.field)
     item: Line = [
-      Run { text: "{smaller}/{larger} ", style: key_style },
+      Run { text: "{smaller}/{larger} ", style: styles.key_style },
       Run { text: "{value.label} " },
-      Run { text: value.text, style: value_style },
+      Run { text: value.text, style: styles.value_style },
     ]
     item
   }))
@@ -310,7 +307,7 @@ fn body(state: State, columns: Size, rows: Size, is_roomy: Bool) {
 
 fn warnings(cut: Cut, measured: [Mark], unit: Unit) -> List<Line> {
   sheet.warnings(cut, measured, unit).map(text => {
-    line: Line = [Run { text, style: failure_style }]
+    line: Line = [Run { text, style: styles.failure_style }]
     line
   })
 }
@@ -358,27 +355,32 @@ fn mark_table(lines: [Text], selected: Size) {
     first = (selected - shown / 2).clamp(0, count - shown)
     frame.put(0, 0, lines[0], Style { underline: true })
     for number in first..first + shown {
-      style = if number == selected { Style { ..selected_style, reverse: true } } else { Style {} }
+      style = if number == selected {
+        Style { ..styles.selected_style, reverse: true }
+      } else {
+        Style {}
+      }
+
       frame.put(0, 1 + number - first, lines[1 + number], style)
     }
   })
 }
 
-fn labeled(label: Str, value: Str, style: Style = value_style) -> Line {
+fn labeled(label: Str, value: Str, style: Style = styles.value_style) -> Line {
   [Run { text: "{label} " }, Run { text: value, style }]
 }
 
 fn readout(app: App, mark: Mark, columns: Size) -> List<Line> {
   other_edge = app.edge.other().name
   to_mark = pack(columns, [
-    labeled("Mark", "{mark.number} at {degrees(mark.angle)}°", selected_style),
-    labeled("Around", app.unit.reading(mark.around), selected_style),
-    labeled("Line to cut", app.unit.reading(mark.depth), selected_style),
+    labeled("Mark", "{mark.number} at {degrees(mark.angle)}°", styles.selected_style),
+    labeled("Around", app.unit.reading(mark.around), styles.selected_style),
+    labeled("Line to cut", app.unit.reading(mark.depth), styles.selected_style),
   ])
 
   to_mark + pack(columns, [
-    labeled("Grind {other_edge} edge back", app.unit.reading(mark.grind), selected_style),
-    labeled("Hollow", app.unit.reading(mark.hollow), selected_style),
+    labeled("Grind {other_edge} edge back", app.unit.reading(mark.grind), styles.selected_style),
+    labeled("Hollow", app.unit.reading(mark.hollow), styles.selected_style),
   ])
 }
 
@@ -387,7 +389,7 @@ fn refusal(explanation: Str, room: Room) {
   headline = "This joint can't be cut, so there's no table."
   ui.spacer()
   if room.height_of([Run { text: "{headline}\n{explanation}" }]) <= room.rows {
-    ui.text(headline, style: failure_style, align: :center)
+    ui.text(headline, style: styles.failure_style, align: :center)
   }
 
   ui.text(explanation, align: :center)
@@ -420,7 +422,7 @@ fn prompt_line(edit state: State, columns: Size) {
 
 // The input starts empty. If it held the value as it's shown, Enter alone could round the joint.
 fn label_and_input(edit state: State, take prompt: Prompt) {
-  ui.text(prompt.label(state.app.unit), style: key_style)
+  ui.text(prompt.label(state.app.unit), style: styles.key_style)
   is_entered = ui.text_input("value", edit prompt.text, placeholder: "Enter sets it, Esc cancels")
   state.prompt = prompt
   if is_entered { state.submit(prompt) }
@@ -447,7 +449,7 @@ fn all_keys(app: App) -> List<(Text, Text)> {
 
 fn key_help(columns: Size, keys: [(Text, Text)]) -> List<Line> {
   pack(columns, keys.map(((key, action)) => {
-    item: Line = [Run { text: key, style: key_style }, Run { text: " {action}" }]
+    item: Line = [Run { text: key, style: styles.key_style }, Run { text: " {action}" }]
     item
   }))
 }
