@@ -7,7 +7,8 @@ import screen_io { ScreenIo }
 import terminal
 import extra/term_ui as ui
 import ./saving
-import ./view { State }
+import ./state { State }
+import ./view
 
 // Shows where to cut a branch pipe so that it sits on a main pipe. The keys are on the screen.
 data Options is cli.Cli {}

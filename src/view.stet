@@ -1,22 +1,20 @@
-// What the screen shows, and what each key does.
+// What the screen shows.
 import extra/term_ui as ui
-import extra/tui { Run, Style, display_width }
-import ./app { Action, App }
+import extra/tui { Run, Style }
+import ./app { App }
 import ./chart
 import ./cut { Cut }
-import ./entry
-import ./field { Field, labeled_values }
+import ./field { labeled_values }
 import ./help
-import ./grid { max_pieces }
-import ./joint
+import ./keys { hints, keys_of }
 import ./layout { Line, Room, pack }
-import ./marks { Mark, MarkCount }
-import ./saving
+import ./marks { Mark }
+import ./prompt_line
 import ./setback
 import ./sheet
-import ./template
-import ./units { Unit, degrees }
+import ./state { State }
 import ./styles
+import ./units { Unit, degrees }
 
 // The table gives way if it would leave less than this for the curve and the gap beside it. The
 // widest table has 29 columns, so a roomy window always has its table.
@@ -29,56 +27,12 @@ const roomy_rows = 18
 // How many of those rows are for the warnings and the selected mark's measurements.
 const roomy_warned_rows = 6
 
-// A prompt's input goes below its label if it would be narrower than this beside it.
-const min_input_columns = 12
-
-// What can be saved: the sheet, which has the table of marks, or the full-size template.
-pub table Document | extension: saving.Extension {
-  sheet            | :txt
-  template         | :pdf
-}
-
-// A value that's being typed.
-pub data Prompt { field: Field, text: Text = "" }
-
-// `notice` is about the last key, and goes away at the next one. `may_be_in_arrow` says that the
-// last key was [ or O.
-pub data State {
-  app: App = App.new(),
-  shows_table: Bool = true,
-  shows_help: Bool = false,
-  prompt: Prompt? = none,
-  notice: Run? = none,
-  may_be_in_arrow: Bool = false,
-}
-
-// The small letter makes a value smaller, the capital makes it larger, and the digit asks for it.
-table keys_of(field: Field) -> (Char, Char, Char) {
-  :main   => ('m', 'M', '1')
-  :branch => ('b', 'B', '2')
-  :wall   => ('w', 'W', '3')
-  :angle  => ('a', 'A', '4')
-}
-
 // This runs again after every key, so the state is only changed inside a handler.
 pub fn show(edit state: State) {
-  ui.intercept_keys(event => {
-    if event is :key(_, _) { state.notice = none }
-    state.ends_split_arrow(event)
-  })
-
-  if state.shows_help { return help_screen(edit state) }
-  if state.prompt is none { handle_keys(edit state) }
+  keys.handle(edit state)
+  if state.shows_help { return help_screen(state.app) }
 
   ui.with_size((columns, rows) => joint_screen(edit state, columns, rows))
-}
-
-// An arrow key is sent as Esc, then [ or O, and then A, B, C or D. If the connection stalls, those
-// arrive as keys of their own, and the last has to be dropped or it could nudge a value. The
-// modifiers don't matter, since Esc and [ together read as Alt-[.
-fn State.ends_split_arrow(edit self, event: tui.Event) -> Bool {
-  was_in_arrow = replace(edit @may_be_in_arrow, event is :key(:char('[' | 'O'), _))
-  was_in_arrow and event is :key(:char('A'..='D'), _)
 }
 
 fn joint_screen(edit state: State, columns: Size, rows: Size) {
@@ -89,7 +43,8 @@ fn joint_screen(edit state: State, columns: Size, rows: Size) {
   // The rows are given out in order of need. The body also gets any that are left.
   var room = Room { columns, rows }
   _ = room.reserve(room.height_of(heading[0]))
-  prompt_rows = room.reserve(state.prompt.map(prompt => prompt.height(app.unit, room)) else 0)
+  prompt_rows =
+    room.reserve(state.prompt.map(prompt => prompt_line.height(prompt, app.unit, room)) else 0)
   notice_rows = room.reserve(state.notice.map(notice => room.height_of([notice])) else 0)
   _ = room.reserve(least_body_height(app, room))
 
@@ -104,7 +59,7 @@ fn joint_screen(edit state: State, columns: Size, rows: Size) {
   // to long warnings, so that the curve doesn't have to.
   extra_rows = heading.size + notice_rows - 2 + max(warned_rows - roomy_warned_rows, 0)
   lists_keys = is_roomy and rows >= roomy_rows + extra_rows
-  keys = if lists_keys { all_keys(app) } else { [("?", "help"), ("q", "quit")] }
+  keys = if lists_keys { hints(app) } else { [("?", "help"), ("q", "quit")] }
   below = room.fit_whole(key_help(columns, keys))
 
   draw(above)
@@ -114,129 +69,15 @@ fn joint_screen(edit state: State, columns: Size, rows: Size) {
   }
 
   if state.prompt is none { return draw(below) }
-  ui.column(height: :fixed(prompt_rows), () => prompt_line(edit state, columns))
+  ui.column(height: :fixed(prompt_rows), () => prompt_line.show(edit state, columns))
 }
 
-fn help_screen(edit state: State) {
-  if ui.is_pressed(:char('?')) or ui.is_pressed(:escape) { state.shows_help = false }
-  if ui.is_pressed(:char('q')) { ui.quit() }
-
+fn help_screen(app: App) {
   ui.with_size((columns, _) => {
-    draw(banner(state.app, columns))
-    help.page(state.app)
+    draw(banner(app, columns))
+    help.page(app)
     draw(key_help(columns, [("Esc", "back"), ("↑↓", "scroll"), ("q", "quit")]))
   })
-}
-
-fn handle_keys(edit state: State) {
-  for field in Field.all {
-    (smaller, larger, typed) = keys_of(field)
-    if ui.is_pressed(:char(typed)) { state.prompt = Prompt { field } }
-    if ui.is_pressed(:char(smaller)) { state.act(:nudge(field, :down)) }
-    if ui.is_pressed(:char(larger)) { state.act(:nudge(field, :up)) }
-  }
-
-  if ui.is_pressed(:left) or ui.is_pressed(:up) { state.act(:step_mark(:down)) }
-  if ui.is_pressed(:right) or ui.is_pressed(:down) { state.act(:step_mark(:up)) }
-  if ui.is_pressed(:char('n')) { state.act(:change_mark_count(:down)) }
-  if ui.is_pressed(:char('N')) { state.act(:change_mark_count(:up)) }
-  if ui.is_pressed(:char('f')) { state.act(:switch_step) }
-  if ui.is_pressed(:char('e')) { state.act(:switch_edge) }
-  if ui.is_pressed(:char('r')) { state.act(:switch_setback) }
-  if ui.is_pressed(:char('u')) { state.act(:switch_unit) }
-  if ui.is_pressed(:char('t')) { state.shows_table = not state.shows_table }
-  if ui.is_pressed(:char('?')) { state.shows_help = true }
-  if ui.is_pressed(:char('s')) { state.save(:sheet) }
-  if ui.is_pressed(:char('p')) { state.save(:template) }
-  if ui.is_pressed(:char('q')) { ui.quit() }
-}
-
-fn State.act(edit self, action: Action) {
-  @app.apply(action) catch e { @explain_range(e.field) }
-}
-
-// The prompt stays open if the value is refused, so that it can be corrected.
-fn State.submit(edit self, prompt: Prompt) {
-  if not prompt.text.is_blank() {
-    @app.apply(:set(prompt.field, entry.read(prompt.text, prompt.field, @app.unit))) catch e {
-      return match e {
-        entry.EntryError(:not_a_number) => @complain("Type a number, such as 60.3 or 2 3/8.")
-        else => @explain_range(prompt.field)
-      }
-    }
-  }
-
-  @prompt = none
-}
-
-fn State.save(edit self, document: Document) {
-  // What's saved is that document, for the joint that's set.
-  claim before saving.save(contents, extension) {
-    (old @app).cut() returns cut and match document {
-      :sheet =>
-        extension is :txt and contents == sheet.bench_sheet(cut, old @app.mark_count, old @app.unit)
-      :template => extension is :pdf
-        and template.document(cut, old @app.mark_count, old @app.unit) returns wanted
-        and contents == wanted
-    }
-  }
-
-  // It's saved whenever there is one.
-  claim if document is :sheet and joint.can_be_made(@app.dimensions) { saving.save called }
-  claim if @app.cut() returns cut and template.document(cut, @app.mark_count, @app.unit) returns _ {
-    saving.save called
-  }
-
-  // The notice says what happened, and the joint stays as it was.
-  claim @notice is some(notice)
-    and if saving.save returned _ {
-      any saving.save(_, _) returned name {
-        match document {
-          :sheet => notice.text == "Saved the table as {name}."
-          :template => notice.text == "Saved the template as {name}. Print it at 100%."
-        }
-      }
-    } else {
-      notice.text.starts_with("Not saved: ")
-    }
-
-  claim identical(@app, old @app)
-
-  cut = @app.cut() catch _ { return @complain("Not saved: this joint can't be cut.") }
-  contents = document.contents(cut, @app.mark_count, @app.unit) catch e {
-    return @complain(
-      "Not saved: the template would take {e.count} pieces, and the most is {max_pieces}. "
-        + "Press s for the table."
-    )
-  }
-
-  name = saving.save(contents, document.extension) catch e {
-    return @complain("Not saved: {e.unquoted()}")
-  }
-
-  @notice = Run { text: document.saved_as(name), style: styles.success_style }
-}
-
-fn Document.contents(self, cut: Cut, count: MarkCount, unit: Unit) -> Text {
-  match self {
-    :sheet => sheet.bench_sheet(cut, count, unit)
-    :template => template.document(cut, count, unit)
-  }
-}
-
-fn Document.saved_as(self, name: Str) -> Text {
-  match self {
-    :sheet => "Saved the table as {name}."
-    :template => "Saved the template as {name}. Print it at 100%."
-  }
-}
-
-fn State.explain_range(edit self, field: Field) {
-  @complain("{field.label} has to stay between 0 and {field.write(field.limit(), @app.unit)}.")
-}
-
-pub fn State.complain(edit self, message: Str) {
-  @notice = Run { text: message, style: styles.failure_style }
 }
 
 fn draw(lines: [Line]) {
@@ -394,57 +235,6 @@ fn refusal(explanation: Str, room: Room) {
 
   ui.text(explanation, align: :center)
   ui.spacer()
-}
-
-fn Prompt.label(self, unit: Unit) -> Text {
-  "{@field.label} ({if @field is :angle { "degrees" } else { unit.symbol }}): "
-}
-
-fn Prompt.fits_one_row(self, unit: Unit, columns: Size) -> Bool {
-  display_width(@label(unit)) + min_input_columns <= columns
-}
-
-fn Prompt.height(self, unit: Unit, room: Room) -> Size {
-  if @fits_one_row(unit, room.columns) { return 1 }
-  room.height_of([Run { text: @label(unit) }]) + 1
-}
-
-fn prompt_line(edit state: State, columns: Size) {
-  prompt = state.prompt else return
-  if prompt.fits_one_row(state.app.unit, columns) {
-    ui.row(() => label_and_input(edit state, prompt))
-  } else {
-    label_and_input(edit state, prompt)
-  }
-
-  if ui.is_pressed(:escape) { state.prompt = none }
-}
-
-// The input starts empty. If it held the value as it's shown, Enter alone could round the joint.
-fn label_and_input(edit state: State, take prompt: Prompt) {
-  ui.text(prompt.label(state.app.unit), style: styles.key_style)
-  is_entered = ui.text_input("value", edit prompt.text, placeholder: "Enter sets it, Esc cancels")
-  state.prompt = prompt
-  if is_entered { state.submit(prompt) }
-}
-
-fn all_keys(app: App) -> List<(Text, Text)> {
-  [
-    ("←→", "mark"),
-    ("mbwa", "smaller"),
-    ("MBWA", "larger"),
-    ("f", if app.has_fine_steps { "coarse steps" } else { "fine steps" }),
-    ("1-4", "type a value"),
-    ("e", "edge"),
-    ("u", "units"),
-    ("n/N", "mark count"),
-    ("r", "setback"),
-    ("t", "table"),
-    ("s", "save"),
-    ("p", "template"),
-    ("?", "help"),
-    ("q", "quit"),
-  ]
 }
 
 fn key_help(columns: Size, keys: [(Text, Text)]) -> List<Line> {

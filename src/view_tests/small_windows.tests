@@ -5,7 +5,7 @@ import system { FakeDisk }
 import extra/tui { Run }
 import /src/field { Field }
 import /src/model { Model }
-import /src/view { Prompt, State }
+import /src/state { Prompt, State }
 import ./screen_checks { check_row }
 import ./window {
   Window, gives_the_cut, keys_for, large, line_warning, right, says, screen_after, squeezed,

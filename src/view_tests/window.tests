@@ -4,7 +4,8 @@ import extra/term_ui as ui
 import extra/tui
 import /src/bench { Template }
 import /src/model { Model }
-import /src/view { State }
+import /src/state { State }
+import /src/view
 
 pub const right = "\x1b[C"
 pub const left = "\x1b[D"
