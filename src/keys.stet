@@ -81,3 +81,5 @@ pub fn hints(app: App) -> List<(Text, Text)> {
     ("q", "quit"),
   ]
 }
+
+pub fn fewest_hints() -> List<(Text, Text)> { [("?", "help"), ("q", "quit")] }

@@ -1,7 +1,7 @@
 // The line on which a value is typed.
 import extra/term_ui as ui
 import extra/tui { Run, display_width }
-import ./layout { Room }
+import ./room as layout { Room }
 import ./state { Prompt, State }
 import ./styles
 import ./units { Unit }
@@ -17,7 +17,9 @@ fn fits_one_row(prompt: Prompt, unit: Unit, columns: Size) -> Bool {
   display_width(label(prompt, unit)) + min_input_columns <= columns
 }
 
-pub fn height(prompt: Prompt, unit: Unit, room: Room) -> Size {
+pub fn height(state: State, room: Room) -> Size {
+  prompt = state.prompt else return 0
+  unit = state.app.unit
   if fits_one_row(prompt, unit, room.columns) { return 1 }
   room.height_of([Run { text: label(prompt, unit) }]) + 1
 }
