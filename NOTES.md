@@ -54,10 +54,10 @@ None.
 ### The template
 - Templates and tables are numbered separately.
 - The pages are landscape, and nothing is printed within 10 mm of the paper's edge.
-- The strip is the outside of the branch, from mark 0 around to mark 0. Its height is a 25 mm band behind the reference line, plus the cut's greatest distance from that line. The cut is its heaviest line.
+- The strip is the outside of the branch, from mark 0 around to mark 0. Its height is the band's, plus the cut's greatest distance from the reference line. The cut is its heaviest line.
 - Each piece has a page and a thin border, even if the cut doesn't cross it. Row 1 has the band, column 1 starts at mark 0, and the pages go through row 1 first.
 - Outside its border, a piece's page gives the edge, the four values, any setback, its row and column, and a check bar each way.
 - Each mark has a thin line from the back of the band to the cut. One that falls on a join is on both pieces' borders.
-- A mark's number is in the band, just right of its line, or just left if the piece ends too soon. Numbers that would run together are left out, and those marks' lines are gray.
+- A mark's number is in the band, just right of its line, or just left if the piece ends too soon.
 - The band says "KEEP THIS SIDE" on each of its pieces. On a narrow strip the words shrink, and then turn to run up the band. A strip under 3 mm around is too narrow to hold them, and one that's too narrow for a digit has no numbers.
 - After the pieces come the steps for using them, which README.md gives too, and then the whole text of the saved table. Where its rows run on to another page, the warnings and then the rows' headings are repeated.

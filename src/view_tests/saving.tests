@@ -95,3 +95,13 @@ test "p does nothing in the help or a prompt" {
   _ = screen_after(each("?p", "1p"))
   expect Fs.files.is_empty()
 }
+
+// Both
+
+test "the example in README.md runs as it's shown" {
+  keys = "16.625\r24.5\r30.237\r445\r" + right + right
+  expect says(screen_after(keys), "Mark 2 at 45° Around 1.767 in (1 25/32) Line to cut 1.044 in")
+  expect says(screen_after(keys + "s"), "Saved the table as saddle-1.txt.")
+  expect says(screen_after(keys + "p"), "Saved the template as saddle-1.pdf. Print it at 100%.")
+  expect saved_template(1).pieces.size == 2 and saved_template(1).papers.size == 3
+}
